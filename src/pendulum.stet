@@ -1,0 +1,102 @@
+// One pendulum. Its state is a point in a circle: one coordinate is how far it has swung, and the
+// other is its momentum. A step turns that point a little and shrinks it a little, which is a
+// swing that slowly dies away. It's all in whole numbers, so a swing repeats exactly.
+
+pub const steps_per_second = 80
+
+// How far a pendulum can swing from the middle, which is the radius of that circle.
+pub const reach = 1_000_000
+
+// The farthest that a pendulum moves in one step.
+pub const max_stride = 16_100
+
+const push_strength = reach / 5
+const recovery_steps = steps_per_second * 3 / 10
+const resting_swing = reach / 40
+
+// The value that stands for 1 in `cosine` and `sine`.
+const unit = 1_000_000
+
+pub type Offset = Int where -reach <= it <= reach
+
+// Where the weight sits on the rod. The rates are as 2:3:4:5:6, so any two of them draw a closed
+// loop. `cosine` and `sine` are of one step's angle, times the friction that halves a swing in 40s.
+pub table Notch | period: Duration | cosine: Int | sine: Int {
+  top           | 5s               | 999_660     | 15_704
+  upper         | 6s               | 999_698     | 13_087
+  middle        | 7.5s             | 999_729     | 10_470
+  lower         | 10s              | 999_753     | 7_852
+  bottom        | 15s              | 999_770     | 5_235
+}
+
+// Forward is toward larger offsets, which on the paper is right or down.
+pub type Push = backward | forward
+pub type Slide = raise | lower
+
+pub type Pendulum {
+  pub readonly notch: Notch,
+  pub readonly offset: Offset,
+  momentum: Offset = 0,
+  steps_to_recover: Size = 0,
+}
+  // It never has the energy to swing past its reach.
+  claim @offset * @offset + @momentum * @momentum <= reach * reach
+
+// Returns a pendulum that has been pulled aside and is about to be let go.
+pub fn Pendulum.new(notch: Notch, offset: Offset) -> Pendulum { Pendulum { notch, offset } }
+
+pub fn Pendulum.step(edit self) {
+  claim (@offset - old @offset).abs() <= max_stride
+
+  (@offset, @momentum) = turned(@offset, @momentum, @notch)
+  if @steps_to_recover > 0 { @steps_to_recover -= 1 }
+}
+
+fn turned(offset: Offset, momentum: Offset, notch: Notch) -> (Int, Int) {
+  claim result.0 * result.0 + result.1 * result.1 <= offset * offset + momentum * momentum
+
+  x = offset * notch.cosine + momentum * notch.sine
+  y = momentum * notch.cosine - offset * notch.sine
+  prove x * x + y * y <= unit * unit * (offset * offset + momentum * momentum) by { cases notch }
+  proof rounding_shrinks(x)
+  proof rounding_shrinks(y)
+  (x / unit, y / unit)
+}
+
+// Division rounds toward zero, so rounding never adds energy.
+proof fn rounding_shrinks(x: Int) { claim unit * unit * (x / unit) * (x / unit) <= x * x }
+
+// There's a short wait after each push, so that holding a key down is no substitute for timing.
+pub fn Pendulum.can_push(self) -> Bool { @steps_to_recover == 0 }
+
+// A push along with the swing widens it, as far as the reach allows. One against it narrows it.
+pub fn Pendulum.push(edit self, push: Push) {
+  claim @offset == old @offset
+
+  if not @can_push() { return }
+  limit = (reach * reach - @offset * @offset).isqrt()
+  impulse = match push {
+    :backward => -push_strength
+    :forward => push_strength
+  }
+
+  @momentum = (@momentum + impulse).clamp(-limit, limit)
+  @steps_to_recover = recovery_steps
+}
+
+// Moves the weight one notch, unless it's at that end of the rod. The swing keeps its width.
+pub fn Pendulum.slide(edit self, slide: Slide) {
+  claim @offset == old @offset
+
+  position = match slide {
+    :raise => Int(@notch) - 1
+    :lower => Int(@notch) + 1
+  }
+
+  if Notch.all.get(position) is some(notch) { @notch = notch }
+}
+
+pub fn Pendulum.is_at_rest(self) -> Bool { @swing() < resting_swing }
+
+// How far from the middle it will swing, if it's left alone.
+fn Pendulum.swing(self) -> Int { (@offset * @offset + @momentum * @momentum).isqrt() }
