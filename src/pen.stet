@@ -1,0 +1,68 @@
+// The pen, and the two pendulums that move it. A step is so short that the pen moves one dot at
+// most, so the dots that it visits are its whole path, with no gaps to fill in.
+import ./grid { Cell, Dot }
+import ./pendulum { Offset, Pendulum, Push, Slide, reach }
+
+pub const preview_steps = pendulum.steps_per_second * 3 / 2
+
+pub type Axis = across | down
+
+// All that the player can do to the pen.
+pub type Control = push(Axis, Push) | slide(Axis, Slide)
+
+pub data Pen { across: Pendulum, down: Pendulum }
+
+// Spreads a pendulum's reach evenly over the dots from 0 to `size - 1`.
+fn coordinate(offset: Offset, size: u8) -> Int { (offset + reach) * size / (2 * reach + 1) }
+
+pub fn Pen.dot(self) -> Dot {
+  Dot { x: coordinate(@across.offset, grid.width), y: coordinate(@down.offset, grid.height) }
+}
+
+pub fn Pen.cell(self) -> Cell { @dot().cell() }
+
+// Returns the pen as it is one step later.
+pub fn Pen.stepped(self) -> Pen {
+  // It never jumps over a dot.
+  claim (result.dot().x - @dot().x).abs() <= 1 and (result.dot().y - @dot().y).abs() <= 1
+
+  var next = self
+  next.across.step()
+  next.down.step()
+  next
+}
+
+// Where the pen is after this many steps, if nobody touches it.
+pub spec fn Pen.after(self, steps: Int) -> Pen {
+  if steps <= 0 { self } else { @after(steps - 1).stepped() }
+}
+
+// Returns the pen's cell now, and after each of the coming steps.
+pub fn Pen.preview(self) -> List<Cell> {
+  claim result.size == preview_steps + 1
+  claim every steps, cell in result { cell == @after(steps).cell() }
+
+  var pen = self, cells = List<Cell>()
+  for steps in 0..preview_steps + 1 {
+    invariant pen == @after(steps)
+
+    cells.push(pen.cell())
+    pen = pen.stepped()
+  }
+
+  cells
+}
+
+pub fn Pen.apply(edit self, control: Control) {
+  // A control changes where the pen is going, and never where it is.
+  claim @dot() == (old self).dot()
+
+  match control {
+    :push(:across, push) => @across.push(push)
+    :push(:down, push) => @down.push(push)
+    :slide(:across, slide) => @across.slide(slide)
+    :slide(:down, slide) => @down.slide(slide)
+  }
+}
+
+pub fn Pen.is_at_rest(self) -> Bool { @across.is_at_rest() and @down.is_at_rest() }
