@@ -1,0 +1,47 @@
+// Draws the paper in its border, with all that's on it.
+import extra/tui { Frame, Style }
+import ./grid { Cell }
+import ./paper
+import ./round { Round }
+
+pub const columns = grid.columns + 2
+pub const rows = grid.rows + 2
+
+// The ink changes color as it's used, which tells the loops apart. These are middle tones, so that
+// they show on both light and dark terminals.
+const ink_colors: [u8] = [99, 135, 171, 170, 169, 168, 167, 173, 137, 101, 65, 66]
+
+pub fn draw(edit frame: Frame, round: Round) {
+  draw_border(edit frame)
+  draw_ink(edit frame, round.paper)
+  if round.is_over() { return }
+
+  for cell in round.pen.preview() { put(edit frame, cell, "·", Style { bold: true }) }
+  put(edit frame, round.pen.cell(), "◆", Style { bold: true })
+}
+
+fn put(edit frame: Frame, cell: Cell, text: Str, style: Style) {
+  frame.put(cell.column + 1, cell.row + 1, text, style)
+}
+
+fn draw_border(edit frame: Frame) {
+  style = Style { dim: true }
+  edge = "─".repeat(grid.columns)
+  frame.put(0, 0, "╭{edge}╮", style)
+  frame.put(0, rows - 1, "╰{edge}╯", style)
+  for row in 1..rows - 1 {
+    frame.put(0, row, "│", style)
+    frame.put(columns - 1, row, "│", style)
+  }
+
+  frame.put(2, 0, " Two Pendulums One Pen ", Style { bold: true })
+}
+
+fn draw_ink(edit frame: Frame, sheet: paper.Paper) {
+  var drops_used = 0
+  for cell, mark in sheet.marks {
+    color = ink_colors[drops_used * ink_colors.size / paper.full_ink]
+    put(edit frame, cell, "{mark.glyph()}", Style { color: :numbered(color) })
+    drops_used += 1
+  }
+}
