@@ -3,6 +3,7 @@ import extra/tui { Frame, Style }
 import ./grid { Cell }
 import ./paper
 import ./round { Round }
+import ./shapes { Target }
 
 pub const columns = grid.columns + 2
 pub const rows = grid.rows + 2
@@ -16,7 +17,9 @@ pub fn draw(edit frame: Frame, round: Round) {
   draw_ink(edit frame, round.paper)
   if round.is_over() { return }
 
-  for cell in round.pen.preview() { put(edit frame, cell, "·", Style { bold: true }) }
+  preview = round.pen.preview()
+  for cell in preview { put(edit frame, cell, "·", Style { bold: true }) }
+  for target in round.targets { draw_target(edit frame, target, preview) }
   put(edit frame, round.pen.cell(), "◆", Style { bold: true })
 }
 
@@ -44,4 +47,16 @@ fn draw_ink(edit frame: Frame, sheet: paper.Paper) {
     put(edit frame, cell, "{mark.glyph()}", Style { color: :numbered(color) })
     drops_used += 1
   }
+}
+
+// A target lights up when the pen is on course for it.
+fn draw_target(edit frame: Frame, target: Target, preview: [Cell]) {
+  is_on_course = preview.any(cell => target.covers(cell))
+  style = Style {
+    color: if is_on_course { :green } else { :yellow },
+    bold: true,
+    reverse: is_on_course,
+  }
+
+  put(edit frame, target.cells[0], "(o)", style)
 }

@@ -40,3 +40,64 @@ test "the pen inks just the cells that the preview showed" (seed: Int) {
   for _ in 0..30 { round.tick() }
   expect Set.of(round.paper.marks.keys()) == Set.of(preview[1..])
 }
+
+// A bare sheet, with the pen at the left edge and about to swing to and fro along row 10.
+fn level_round() -> Round {
+  pen = Pen { across: Pendulum.new(:top, -reach), down: Pendulum.new(:top, 0) }
+  Round { pen, rng: random.new(1) }
+}
+
+fn Round.place_target(edit self, column: grid.Column, row: grid.Row) {
+  @targets.push(Target.around(Cell { column, row }))
+  @targets_placed += 1
+}
+
+test "a target counts once, though the pen crosses all of its cells, and comes back" {
+  var round = level_round()
+  round.place_target(30, 10)
+  round.place_target(30, 9)
+  for _ in 0..10 * pendulum.steps_per_second { round.step() }
+  expect round.score.hits == 1 and round.score.points == 100
+  expect round.targets == [Target.around(Cell { column: 30, row: 9 })]
+}
+
+test "a target counts if the pen only clips it between two ticks" {
+  pen = Pen { across: Pendulum.new(:top, -reach), down: Pendulum.new(:upper, -reach) }
+  var round = Round { pen, rng: random.new(1) }, clipped = 0
+  for _ in 0..60 {
+    path = round.pen.preview()[..=steps_per_tick]
+    for cell in path {
+      if cell.row == path[0].row or cell == path[steps_per_tick] or cell.column < 2 { continue }
+
+      // Only the target's right end is on the path, and the pen isn't on it at either tick.
+      target = Target.around(Cell { ..cell, column: cell.column - 1 })
+      if target.covers(path[steps_per_tick]) { continue }
+      var trial = Round { pen: round.pen, rng: random.new(1), targets: [target], targets_placed: 1 }
+      trial.tick()
+      expect trial.score.hits == 1
+      clipped += 1
+    }
+
+    round.tick()
+  }
+
+  expect clipped > 0
+}
+
+test "the last drop of ink can still hit a target" {
+  var round = level_round()
+  round.place_target(2, 10)
+  for cell in 0..598 {
+    round.paper.draw(grid.Dot { x: cell % 60 * 2, y: cell / 60 * 4 })
+  }
+
+  round.finish()
+  expect round.ending() == :out_of_ink and round.score.hits == 1
+  expect round.pen.cell() == Cell { column: 1, row: 10 }
+}
+
+test "a round starts with five targets that are apart, and off the preview" (seed: Int) {
+  round = Round.new(seed)
+  cells = Set.of(round.targets.flat_map(target => target.cells))
+  expect cells.size == 15 and not cells.has_any(Set.of(round.pen.preview()))
+}

@@ -29,6 +29,7 @@ test "nothing moves until Space is pressed, and then the pen follows the dots" {
   var game = Game.new()
   first = game.screen()
   expect first.contains("◆") and first.contains("·") and first.contains("Space start")
+  expect first.count("(o)") == 5
   game.wait(200ms)
   expect game.screen() == first
 
