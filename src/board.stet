@@ -2,8 +2,8 @@
 import extra/tui { Frame, Style }
 import ./grid { Cell }
 import ./paper
-import ./round { Round }
-import ./shapes { Target }
+import ./round { Round, ticks_per_second }
+import ./shapes { Patch, Target }
 
 pub const columns = grid.columns + 2
 pub const rows = grid.rows + 2
@@ -19,6 +19,7 @@ pub fn draw(edit frame: Frame, round: Round) {
 
   preview = round.pen.preview()
   for cell in preview { put(edit frame, cell, "·", Style { bold: true }) }
+  for patch in round.patches { draw_patch(edit frame, patch, preview, round.ticks) }
   for target in round.targets { draw_target(edit frame, target, preview) }
   put(edit frame, round.pen.cell(), "◆", Style { bold: true })
 }
@@ -59,4 +60,15 @@ fn draw_target(edit frame: Frame, target: Target, preview: [Cell]) {
   }
 
   put(edit frame, target.cells[0], "(o)", style)
+}
+
+// A patch turns red when the pen is on course for it, and fades in the two seconds before it dries.
+fn draw_patch(edit frame: Frame, patch: Patch, preview: [Cell], now: Size) {
+  is_on_course = preview.any(cell => patch.covers(cell))
+  is_drying = patch.dries_at - now <= 2 * ticks_per_second
+  style = Style { color: if is_on_course { :red } else { :cyan }, dim: is_drying }
+  for cell in patch.cells {
+    glyph = if preview.has(cell) { "!" } else if is_drying { "~" } else { "≈" }
+    put(edit frame, cell, glyph, style)
+  }
 }

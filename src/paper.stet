@@ -4,7 +4,7 @@ import ./grid { Cell, Dot }
 pub const full_ink = 600
 
 // What an inked cell shows. A line holds a Braille pattern of the dots that the pen has visited.
-pub type Mark = line(u8)
+pub type Mark = line(u8) | smear
 
 pub type Paper {
   // The inked cells, in the order that they were first inked.
@@ -27,6 +27,7 @@ pub fn Paper.draw(edit self, dot: Dot) {
 
   match @marks.get(dot.cell()) {
     some(:line(pattern)) => @marks[dot.cell()] = :line(pattern | dot.bit())
+    some(:smear) => {}
     none => {
       @marks[dot.cell()] = :line(dot.bit())
       @ink -= 1
@@ -34,8 +35,24 @@ pub fn Paper.draw(edit self, dot: Dot) {
   }
 }
 
+// Blots out a cell. A blank one stays blank if there's no ink left to spread into it.
+pub fn Paper.smear(edit self, cell: Cell) {
+  claim @ink == old @ink - if (old self).is_inked(cell) or old @ink == 0 { 0 } else { 1 }
+  claim every other: Cell {
+    @is_inked(other) == ((other == cell and old @ink > 0) or (old self).is_inked(other))
+  }
+
+  if not @is_inked(cell) {
+    if @ink == 0 { return }
+    @ink -= 1
+  }
+
+  @marks[cell] = :smear
+}
+
 pub fn Mark.glyph(self) -> Char {
   match self {
     :line(pattern) => grid.braille(pattern)
+    :smear => '░'
   }
 }

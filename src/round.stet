@@ -5,11 +5,13 @@ import ./paper { Paper }
 import ./pen { Control, Pen }
 import ./pendulum { Notch, Offset, Pendulum, reach }
 import ./score { Score }
-import ./shapes { Target }
+import ./shapes { Patch, Target }
 
 pub const ticks_per_second = 20
 const steps_per_tick = pendulum.steps_per_second / ticks_per_second
 const max_targets = 5
+const ticks_between_patches = 3 * ticks_per_second
+const ticks_to_dry = 15 * ticks_per_second
 
 pub type Ending = out_of_ink | at_rest
 
@@ -19,6 +21,13 @@ pub type Round {
   pub readonly score: Score = Score.new(),
   pub readonly targets: List<Target> = [],
   pub readonly targets_placed: Size = 0,
+  pub readonly patches: List<Patch> = [],
+  pub readonly ticks: Size = 0,
+  next_patch_at: Size = 0,
+
+  // The cells of each preview that's been replaced since the last tick. The screen may still be
+  // showing one of those, so a new patch has to avoid them as well as the current one.
+  previewed: Set<Cell> = Set(),
   rng: random.Rng,
 }
   // Each target that has appeared is either still waiting, or has counted once.
@@ -27,6 +36,13 @@ pub type Round {
   // The pen has never been through a target that's still waiting.
   claim every target in @targets {
     every cell in target.cells { not @paper.is_inked(cell) }
+  }
+
+  // No target is in a wet patch, so hitting one never forces a smear.
+  claim every target in @targets {
+    every patch in @patches {
+      every cell in target.cells { not patch.covers(cell) }
+    }
   }
 
 // The same seed and the same controls at the same ticks give the same round.
@@ -56,18 +72,68 @@ pub fn Round.ending(self) -> Ending? {
 
 pub fn Round.is_over(self) -> Bool { @ending() is not none }
 
+// Whether the cell is in the preview, or has been at any time since the last tick.
+spec fn Round.has_shown(self, cell: Cell) -> Bool {
+  @pen.preview().has(cell) or @previewed.has(cell)
+}
+
 pub fn Round.apply(edit self, control: Control) {
-  if not @is_over() { @pen.apply(control) }
+  claim every cell: Cell {
+    if (old self).has_shown(cell) { @has_shown(cell) }
+  }
+
+  claim @patches == old @patches
+
+  if @is_over() { return }
+  @previewed.extend(@pen.preview())
+  @pen.apply(control)
 }
 
 pub fn Round.tick(edit self) {
-  for _ in 0..steps_per_tick {
+  // A new patch is off the preview as it is now, and as it has been since the last tick.
+  claim every patch in @patches {
+    (old @patches).has(patch)
+      or every cell in patch.cells { not (old self).has_shown(cell) and not @has_shown(cell) }
+  }
+
+  // The pen takes the steps that the preview showed, and inks the cell at each of them.
+  claim @is_over() or (old self).has_moved_to(self, steps_per_tick)
+
+  if @is_over() { return }
+  @previewed.extend(@pen.preview())
+  @move_pen()
+  if @is_over() { return }
+
+  @previewed.extend(@pen.preview())
+  @ticks += 1
+  @patches.retain(patch => patch.dries_at > @ticks)
+
+  // If a place doesn't suit, the next tick tries another.
+  if @ticks >= @next_patch_at {
+    @offer_patch(shapes.random_patch(edit @rng, @ticks + ticks_to_dry))
+  }
+
+  if @targets.size < max_targets { @offer_target(shapes.random_target(edit @rng)) }
+  @previewed.clear()
+}
+
+spec fn Round.has_moved_to(self, later: Round, steps: Int) -> Bool {
+  later.pen == @pen.after(steps)
+    and every step in 1..=steps { later.paper.is_inked(@pen.after(step).cell()) }
+}
+
+fn Round.move_pen(edit self) {
+  claim @is_over() or (old self).has_moved_to(self, steps_per_tick)
+  claim every patch in @patches { (old @patches).has(patch) }
+  claim identical(@previewed, old @previewed)
+
+  for steps in 0..steps_per_tick {
+    invariant (old self).has_moved_to(self, steps)
+    invariant every patch in @patches { (old @patches).has(patch) }
+
     if @is_over() { return }
     @step()
   }
-
-  // If the place doesn't suit, the next tick tries another.
-  if @targets.size < max_targets { @offer_target(shapes.random_target(edit @rng)) }
 }
 
 // Moves the pen by a dot at most, and deals with whatever it lands on.
@@ -75,14 +141,35 @@ fn Round.step(edit self) {
   proved require @paper.ink > 0
   claim @pen == (old @pen).stepped()
   claim @paper.is_inked(@pen.cell())
+  claim every cell: Cell {
+    if (old @paper).is_inked(cell) { @paper.is_inked(cell) }
+  }
+
   claim @targets == (old @targets).filter(target => not target.covers(@pen.cell()))
   claim @score.hits == old @score.hits + (old @targets).count(target => target.covers(@pen.cell()))
+
+  // A patch that's touched smears, and no other ink is used but for the pen's own cell.
+  claim @patches == (old @patches).filter(patch => not patch.covers(@pen.cell()))
+  claim every cell: Cell {
+    if @paper.is_inked(cell) and not (old @paper).is_inked(cell) {
+      cell == @pen.cell()
+        or (old @patches).any(patch => patch.covers(@pen.cell()) and patch.covers(cell))
+    }
+  }
 
   @pen = @pen.stepped()
   cell = @pen.cell()
   @paper.draw(@pen.dot())
   for _ in 0..@targets.count(target => target.covers(cell)) { @score.add_hit() }
   @targets.retain(target => not target.covers(cell))
+
+  for patch in @patches {
+    if not patch.covers(cell) { continue }
+    for wet in patch.cells { @paper.smear(wet) }
+    @score.add_smear()
+  }
+
+  @patches.retain(patch => not patch.covers(cell))
 }
 
 // Places the target if it would be on clean paper, and off the preview, so that it has to be
@@ -97,4 +184,16 @@ fn Round.offer_target(edit self, target: Target) {
   @targets_placed += 1
 }
 
-fn Round.is_taken(self, cell: Cell) -> Bool { @targets.any(target => target.covers(cell)) }
+fn Round.offer_patch(edit self, take patch: Patch) {
+  claim every placed in @patches {
+    (old @patches).has(placed) or every cell in placed.cells { not @previewed.has(cell) }
+  }
+
+  if patch.cells.any(cell => @previewed.has(cell) or @is_taken(cell)) { return }
+  @patches.push(patch)
+  @next_patch_at = @ticks + ticks_between_patches
+}
+
+fn Round.is_taken(self, cell: Cell) -> Bool {
+  @targets.any(target => target.covers(cell)) or @patches.any(patch => patch.covers(cell))
+}

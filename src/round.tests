@@ -101,3 +101,63 @@ test "a round starts with five targets that are apart, and off the preview" (see
   cells = Set.of(round.targets.flat_map(target => target.cells))
   expect cells.size == 15 and not cells.has_any(Set.of(round.pen.preview()))
 }
+
+// Three rows of two cells, in the way of `level_round`'s pen.
+fn patch_in_the_way(dries_at: Size) -> Patch {
+  cells = [9, 10, 11].flat_map(row => [Cell { column: 20, row }, Cell { column: 21, row }])
+  Patch { cells, dries_at }
+}
+
+test "a patch that's touched smears once, at a drop for each cell, and ends the streak" {
+  var round = level_round()
+  round.place_target(10, 10)
+  round.patches.push(patch_in_the_way(1000))
+  for _ in 0..10 * pendulum.steps_per_second { round.step() }
+  expect round.score.hits == 1 and round.score.smears == 1 and round.patches.is_empty()
+  expect round.score.next_target_worth() == 100
+  expect round.paper.marks.count((_, mark) => mark is :smear) == 6
+
+  // The pen has inked columns 0 to 58 of its row, and the smear four cells off that row.
+  expect round.paper.ink == 600 - 59 - 4
+}
+
+test "a smear spreads only as far as the ink lasts" {
+  var round = level_round()
+  round.patches.push(patch_in_the_way(1000))
+  for cell in 0..577 {
+    round.paper.draw(grid.Dot { x: cell % 60 * 2, y: (20 - cell / 60) * 4 })
+  }
+
+  while not round.is_over() { round.step() }
+  expect round.ending() == :out_of_ink and round.paper.marks.size == 600
+  expect round.pen.cell() == Cell { column: 20, row: 10 } and round.score.smears == 1
+}
+
+test "a patch that has dried is harmless" {
+  var round = level_round()
+  round.patches.push(patch_in_the_way(10))
+  for _ in 0..30 { round.tick() }
+  expect round.pen.cell().column > 21 and round.score.smears == 0
+}
+
+test "patches keep appearing, and never where the preview has been" (seed: Int) {
+  var round = Round.new(seed), rng = random.new(seed), appeared = 0
+  for _ in 0..10 * ticks_per_second {
+    var shown = round.pen.preview()
+    for _ in 0..rng.below(3) {
+      round.apply(random_control(edit rng))
+      shown += round.pen.preview()
+    }
+
+    before = round.patches
+    round.tick()
+    shown += round.pen.preview()
+    for patch in round.patches {
+      if before.has(patch) { continue }
+      expect not patch.cells.any(cell => shown.has(cell))
+      appeared += 1
+    }
+  }
+
+  expect 3 <= appeared <= 4
+}

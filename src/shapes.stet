@@ -18,6 +18,23 @@ pub fn Target.covers(self, cell: Cell) -> Bool { @cells.has(cell) }
 
 pub fn random_target(edit rng: random.Rng) -> Target { Target.around(random_center(edit rng)) }
 
+// A puddle, which is gone from the tick `dries_at`.
+pub data Patch { cells: List<Cell>, dries_at: Size }
+
+pub fn Patch.covers(self, cell: Cell) -> Bool { @cells.has(cell) }
+
+// A patch is a row of 7 cells, with a shorter and uneven row above and below.
+pub fn random_patch(edit rng: random.Rng, dries_at: Size) -> Patch {
+  center = random_center(edit rng)
+  var cells = List<Cell>()
+  for row in center.row - 1..=center.row + 1 {
+    (left, right) = if row == center.row { (3, 3) } else { (rng.between(1, 2), rng.between(1, 2)) }
+    for column in center.column - left..=center.column + right { cells.push(Cell { column, row }) }
+  }
+
+  Patch { cells, dries_at }
+}
+
 // This keeps away from the edges, which only a pendulum at its widest can reach.
 fn random_center(edit rng: random.Rng) -> Cell {
   Cell { column: rng.between(4, grid.columns - 5), row: rng.between(1, grid.rows - 2) }

@@ -37,6 +37,7 @@ test "nothing moves until Space is pressed, and then the pen follows the dots" {
   game.press(" ")
   game.wait(1.5s)
   expect game.app.round.pen.cell() == destination
+  expect game.screen().contains("≈≈≈≈≈≈≈")
 }
 
 test "each key works its own control, with or without Caps Lock" {
