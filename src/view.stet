@@ -3,10 +3,11 @@ import extra/term_ui as ui
 import extra/tui { Frame, Key, Style }
 import ./app { App, Phase }
 import ./board
+import ./panel
 import ./pen { Control }
 import ./round
 
-const screen_columns = 80
+const screen_columns = board.columns + 1 + panel.columns
 const screen_rows = board.rows + 1
 
 table control_for(key: Key) -> Control? {
@@ -68,13 +69,14 @@ fn press(edit app: App, key: Key) {
 fn screen(app: App) -> Frame {
   var frame = Frame.new((screen_columns, screen_rows))
   board.draw(edit frame, app.round)
+  frame.put_frame(board.columns + 1, 0, panel.draw(app.round))
   frame.put(1, screen_rows - 1, key_help(app.phase), Style {})
   frame
 }
 
 table key_help(phase: Phase) -> Str {
-  :ready   => "Space start   N new round   Q quit"
-  :playing => "←→ ↑↓ push   A D and S W slide the weights   Space pause"
+  :ready   => "Steer ◆ through each (o), and around each ≈.   Space start   N new   Q quit"
+  :playing => "Arrows push   A D S W slide the weights   Space pause"
   :paused  => "Paused   Space resume   N new round   Q quit"
   :over    => "N new round   Q quit"
 }

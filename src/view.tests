@@ -29,7 +29,7 @@ test "nothing moves until Space is pressed, and then the pen follows the dots" {
   var game = Game.new()
   first = game.screen()
   expect first.contains("◆") and first.contains("·") and first.contains("Space start")
-  expect first.count("(o)") == 5
+  expect first.count("(o)") == 5 + 1  // The line of help has one too.
   game.wait(200ms)
   expect game.screen() == first
 
@@ -93,4 +93,14 @@ test "the round is paused if the window becomes too small to show it" {
   expect game.screen().contains("at least 80 by 24")
   game.wait(200ms)
   expect game.app.phase is :paused and game.app.round.paper.ink == 600
+}
+
+test "the panel shows the ink, and each weight's place and period" {
+  var game = Game.new()
+  game.press(" ddddssss")
+  game.wait(1s)
+  lines = game.screen().lines().map(line => "{line}")
+  expect lines[2].ends_with("Ink █████████ {game.app.round.paper.ink}")
+  expect lines[5].ends_with("Across         5s") and lines[7].contains("●")
+  expect lines[14].ends_with("Up and down   15s") and lines[20].contains("●")
 }
