@@ -1,13 +1,17 @@
 // A sitting at the game: the current round, and whether it's running.
+import ./drawing
 import ./pen { Control }
 import ./round { Round }
 
 pub type Phase = ready | playing | paused | over
 
+pub type Saving = unsaved | saved(Text) | failed(Text)
+
 pub type App {
   pub readonly seed: u32,
   pub readonly round: Round,
   pub readonly phase: Phase = :ready,
+  pub readonly saving: Saving = :unsaved,
 }
 
 pub fn App.new(seed: u32) -> App { App { seed, round: Round.new(seed) } }
@@ -29,6 +33,17 @@ pub fn App.tick(edit self) {
   if @phase is not :playing { return }
   @round.tick()
   if @round.is_over() { @phase = :over }
+}
+
+// A finished drawing is saved once, however often the key is pressed. A failed save can be retried.
+pub fn App.save(edit self) {
+  if @phase is not :over or @saving is :saved(_) { return }
+  name = drawing.save(@round, @seed) catch e {
+    @saving = :failed("{e.reason}")
+    return
+  }
+
+  @saving = :saved(name)
 }
 
 pub fn App.next_round(edit self) { self = App.new(@seed +% 1) }

@@ -1,8 +1,9 @@
 // Draws the paper in its border, with all that's on it.
 import extra/tui { Frame, Style }
+import ./drawing
 import ./grid { Cell }
 import ./paper
-import ./round { Round, ticks_per_second }
+import ./round { Ending, Round, ticks_per_second }
 import ./shapes { Patch, Target }
 
 pub const columns = grid.columns + 2
@@ -12,10 +13,14 @@ pub const rows = grid.rows + 2
 // they show on both light and dark terminals.
 const ink_colors: [u8] = [99, 135, 171, 170, 169, 168, 167, 173, 137, 101, 65, 66]
 
-pub fn draw(edit frame: Frame, round: Round) {
-  draw_border(edit frame)
+pub fn draw(edit frame: Frame, round: Round, seed: u32) {
+  draw_border(edit frame, seed)
   draw_ink(edit frame, round.paper)
-  if round.is_over() { return }
+  if round.ending() is some(ending) {
+    caption = " {headline(ending)}: {drawing.summary(round)} "
+    frame.put((columns - caption.size) / 2, rows - 1, caption, Style { bold: true, reverse: true })
+    return
+  }
 
   preview = round.pen.preview()
   for cell in preview { put(edit frame, cell, "·", Style { bold: true }) }
@@ -24,11 +29,16 @@ pub fn draw(edit frame: Frame, round: Round) {
   put(edit frame, round.pen.cell(), "◆", Style { bold: true })
 }
 
+table headline(ending: Ending) -> Str {
+  :out_of_ink => "Out of ink"
+  :at_rest    => "The pen has stopped"
+}
+
 fn put(edit frame: Frame, cell: Cell, text: Str, style: Style) {
   frame.put(cell.column + 1, cell.row + 1, text, style)
 }
 
-fn draw_border(edit frame: Frame) {
+fn draw_border(edit frame: Frame, seed: u32) {
   style = Style { dim: true }
   edge = "─".repeat(grid.columns)
   frame.put(0, 0, "╭{edge}╮", style)
@@ -39,6 +49,8 @@ fn draw_border(edit frame: Frame) {
   }
 
   frame.put(2, 0, " Two Pendulums One Pen ", Style { bold: true })
+  number = " round {seed} "
+  frame.put(columns - 2 - number.size, 0, number, style)
 }
 
 fn draw_ink(edit frame: Frame, sheet: paper.Paper) {

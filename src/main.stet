@@ -16,6 +16,9 @@ data Options {
 
 Options is cli.Cli {}
 
+// The game's only way to touch a file is one that can't replace an existing file.
+claim never uses files except [io.save_new]
+
 // How long the program has to finish after a signal such as SIGTERM.
 const time_to_stop = 5s
 

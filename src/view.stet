@@ -1,7 +1,7 @@
 // What the screen shows, and what each key does.
 import extra/term_ui as ui
 import extra/tui { Frame, Key, Style }
-import ./app { App, Phase }
+import ./app { App }
 import ./board
 import ./panel
 import ./pen { Control }
@@ -60,6 +60,7 @@ fn press(edit app: App, key: Key) {
 
   match key {
     :char(' ') => app.resume()
+    :enter => app.save()
     :char('n') => app.next_round()
     :char('q') => ui.quit()
     else => {}
@@ -68,15 +69,21 @@ fn press(edit app: App, key: Key) {
 
 fn screen(app: App) -> Frame {
   var frame = Frame.new((screen_columns, screen_rows))
-  board.draw(edit frame, app.round)
+  board.draw(edit frame, app.round, app.seed)
   frame.put_frame(board.columns + 1, 0, panel.draw(app.round))
-  frame.put(1, screen_rows - 1, key_help(app.phase), Style {})
+  frame.put(1, screen_rows - 1, key_help(app), Style {})
   frame
 }
 
-table key_help(phase: Phase) -> Str {
-  :ready   => "Steer ◆ through each (o), and around each ≈.   Space start   N new   Q quit"
-  :playing => "Arrows push   A D S W slide the weights   Space pause"
-  :paused  => "Paused   Space resume   N new round   Q quit"
-  :over    => "N new round   Q quit"
+fn key_help(app: App) -> Text {
+  match app.phase {
+    :ready => "Steer ◆ through each (o), and around each ≈.   Space start   N new   Q quit"
+    :playing => "Arrows push   A D S W slide the weights   Space pause"
+    :paused => "Paused   Space resume   N new round   Q quit"
+    :over => match app.saving {
+      :unsaved => "Enter save the drawing   N new round   Q quit"
+      :saved(name) => "Saved as {name}   N new round   Q quit"
+      :failed(reason) => "Not saved: {reason}   Enter retry   N new round   Q quit"
+    }
+  }
 }

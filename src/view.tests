@@ -1,3 +1,7 @@
+import system { FakeDisk }
+
+with Fs, Disk = FakeDisk.new()
+
 // The view, running with no terminal.
 type Game { app: App, session: ui.Session }
 
@@ -20,9 +24,14 @@ fn Game.wait(edit self, time: Duration) {
   }
 }
 
+// Plays until the ink runs out. The pushes keep the pen from coming to rest first.
 fn Game.finish(edit self) {
   @press(" ")
-  while @app.phase is :playing { @app.tick() }
+  while @app.phase is :playing {
+    if @app.round.ticks % 100 == 0 { @app.apply(:push(:across, :forward)) }
+    if @app.round.ticks % 120 == 0 { @app.apply(:push(:down, :forward)) }
+    @app.tick()
+  }
 }
 
 test "nothing moves until Space is pressed, and then the pen follows the dots" {
@@ -86,6 +95,13 @@ test "a finished round shows just its drawing, and N starts another" {
   expect game.app.phase is :ready and game.app.seed == 2 and game.app.round.paper.ink == 600
 }
 
+test "a round that's left alone ends when the pen stops" {
+  var game = Game.new()
+  game.press(" ")
+  while game.app.phase is :playing { game.app.tick() }
+  expect game.screen().contains(" The pen has stopped: 400 points, 3 targets, 9 smears ")
+}
+
 test "the round is paused if the window becomes too small to show it" {
   var game = Game.new()
   game.press(" ")
@@ -103,4 +119,57 @@ test "the panel shows the ink, and each weight's place and period" {
   expect lines[2].ends_with("Ink █████████ {game.app.round.paper.ink}")
   expect lines[5].ends_with("Across         5s") and lines[7].contains("●")
   expect lines[14].ends_with("Up and down   15s") and lines[20].contains("●")
+}
+
+fn saved_text(name: Str) -> Text {
+  bytes = Fs.files.get(name) else panic("{name} wasn't saved")
+  bytes.utf8() else panic("{name} isn't text")
+}
+
+test "Enter saves just the drawing that's on the screen, with its score, and only once" {
+  var game = Game.new()
+  game.finish()
+  game.press("\r\r")
+  screen = game.screen()
+  expect screen.contains("Saved as pendulums-1.txt") and Fs.files.size == 1
+
+  text = saved_text("pendulums-1.txt")
+  (saved, shown) = (text.lines(), screen.lines())
+  expect saved.size == 22
+  for row in 0..21 {
+    expect shown[row + 1].starts_with("│{saved[row].pad_end(60)}│")
+  }
+
+  expect saved[..21].sum(line => line.char_count() - line.count(" ")) == 600
+
+  summary = saved[21].strip_prefix("Two Pendulums One Pen, round 1: ") else panic("no caption")
+  expect summary.starts_with("{game.app.round.score.points.with_commas()} points, ")
+  expect shown[22].contains(" Out of ink: {summary} ")
+}
+
+test "a drawing isn't saved before it's finished" {
+  var game = Game.new()
+  game.press("\r \r \r")
+  expect Fs.files.is_empty()
+}
+
+test "saving leaves earlier files alone" {
+  for name in ["pendulums-1.txt", "pendulums-1-2.txt"] { Fs.files[name] = copy "mine".bytes }
+  var game = Game.new()
+  game.finish()
+  game.press("\r")
+  expect game.screen().contains("Saved as pendulums-1-3.txt")
+  expect saved_text("pendulums-1.txt") == "mine" and saved_text("pendulums-1-2.txt") == "mine"
+}
+
+test "a save that fails says so, and can be tried again" {
+  var game = Game.new()
+  game.finish()
+  Fs.free_bytes = 0
+  game.press("\r")
+  expect game.screen().contains("Not saved: ") and Fs.files.is_empty()
+
+  Fs.free_bytes = 1_000_000
+  game.press("\r")
+  expect game.screen().contains("Saved as pendulums-1.txt")
 }
