@@ -1,0 +1,123 @@
+// Whole rounds, played through the same calls that the screen makes.
+import random
+import ./grid { Cell }
+import ./pen { Control, Pen }
+import ./round { Round }
+
+const controls: List<Control> = [
+  :push(:across, :backward),
+  :push(:across, :forward),
+  :push(:down, :backward),
+  :push(:down, :forward),
+  :slide(:across, :raise),
+  :slide(:across, :lower),
+  :slide(:down, :raise),
+  :slide(:down, :lower),
+]
+
+// Keeps the books as an onlooker would, from just what's on the screen before each tick.
+type Onlooker {
+  inked: Set<Cell> = Set(),
+  hits: Int = 0,
+  smears: Int = 0,
+  streak: Int = 0,
+  points: Int = 0,
+}
+
+fn Onlooker.follow_tick(edit self, game: Round) {
+  var targets = copy game.targets, patches = copy game.patches
+
+  // A tick is 50 ms, which is the first four steps of the preview.
+  for cell in game.pen.preview()[1..=4] {
+    if @inked.size == 600 { return }
+    @inked.add(cell)
+    if targets.find_where(target => target.cells.has(cell)) is some(at) {
+      _ = targets.remove(at)
+      @hits += 1
+      @streak += 1
+      @points += 100 * min(@streak, 5)
+    }
+
+    if patches.find_where(patch => patch.cells.has(cell)) is some(at) {
+      for wet in patches.remove(at).cells {
+        if @inked.size < 600 { @inked.add(wet) }
+      }
+
+      @smears += 1
+      @streak = 0
+    }
+  }
+}
+
+test "an onlooker agrees about the ink and the score, all through a round" (seed: u32) {
+  set_time_limit(120s)
+  var game = Round.new(seed), rng = random.new(seed), onlooker = Onlooker {}
+  while not game.is_over() {
+    if rng.chance(0.2) { game.apply(controls[rng.below(controls.size)]) }
+    onlooker.follow_tick(game)
+    game.tick()
+
+    // The onlooker can't tell at which step of a tick the pen came to rest.
+    if game.ending() == :at_rest { return }
+    expect game.paper.ink == 600 - onlooker.inked.size
+    expect game.score.hits == onlooker.hits and game.score.smears == onlooker.smears
+    expect game.score.points == onlooker.points
+    expect game.targets.size <= 5 and game.patches.size <= 5
+  }
+
+  expect onlooker.inked.all(cell => game.paper.is_inked(cell))
+}
+
+// How good a preview looks: it should cross targets, and above all no patches.
+fn promise(game: Round, trial: Pen) -> Int {
+  preview = trial.preview()
+  targets = game.targets.count(target => preview.any(cell => target.covers(cell)))
+  patches = game.patches.count(patch => preview.any(cell => patch.covers(cell)))
+  targets - 2 * patches
+}
+
+fn best_control(game: Round) -> Control? {
+  var best: Control? = none, best_promise = promise(game, game.pen)
+  for control in controls {
+    var trial = copy game.pen
+    trial.apply(control)
+    if promise(game, trial) > best_promise {
+      (best, best_promise) = (control, promise(game, trial))
+    }
+  }
+
+  best
+}
+
+type Player = idle | mashing | careful
+
+// The total over six rounds, for a player who may press one key every half second.
+fn total_points(player: Player) -> Int {
+  var total = 0
+  for seed in 1..=6 {
+    var game = Round.new(seed), rng = random.new(seed)
+    while not game.is_over() {
+      if game.ticks % 10 == 0 {
+        choice = match player {
+          :idle => none
+          :mashing => rng.choice(controls)
+          :careful => best_control(game)
+        }
+
+        if choice is some(control) { game.apply(control) }
+      }
+
+      game.tick()
+    }
+
+    total += game.score.points
+  }
+
+  total
+}
+
+test "steering by the preview scores far more than mashing keys or doing nothing" {
+  set_time_limit(120s)
+  careful = total_points(:careful)
+  expect careful > 2 * total_points(:mashing) and careful > 4 * total_points(:idle)
+}
