@@ -37,3 +37,15 @@ test "it says so if there's no terminal" {
   Terminal.attached = false
   expect main() == 1 and Log.lines.any(line => line.contains("can't use the terminal"))
 }
+
+test "--seed chooses the round, which can be played to its end and saved" {
+  set_time_limit(120s)
+  run_as_written()
+  Env.arguments = ["--seed", "1"]
+  Stdin.after(1s, " ")
+  Stdin.after(200s, "\r")
+  Stdin.after(201s, "q")
+  expect main() == 0
+  saved = Fs.files.get("pendulums-1.txt") else panic("nothing was saved")
+  expect saved.ends_with("round 1: 400 points, 3 targets, 9 smears\n")
+}

@@ -102,6 +102,18 @@ test "a round that's left alone ends when the pen stops" {
   expect game.screen().contains(" The pen has stopped: 400 points, 3 targets, 9 smears ")
 }
 
+test "a patch in the pen's way is marked before it smears" {
+  var game = Game.new()
+  game.press(" ")
+  while game.app.round.score.smears == 0 {
+    before = game.screen()
+    game.wait(50ms)
+    if game.app.round.score.smears == 1 { expect before.contains("!") and not before.contains("░") }
+  }
+
+  expect game.screen().contains("░░░")
+}
+
 test "the round is paused if the window becomes too small to show it" {
   var game = Game.new()
   game.press(" ")
