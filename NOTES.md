@@ -12,3 +12,18 @@
 4. The preview tells the truth: if I press nothing, the pen goes exactly there.
 5. The pen never jumps and never leaves the paper, whatever I press.
 6. The file that I save holds my drawing and my score, and saving never overwrites another file.
+
+## Other rules
+- A cell is one character of the 60 by 21 paper. The pen draws finer dots inside a cell, at no further cost.
+- A weight has five notches, for swings of 5, 6, 7.5, 10 and 15 seconds. Sliding it keeps the swing's width.
+- A swing that's left alone halves in 40 seconds. The pen is at rest once both swings are under a fortieth of their reach.
+- After a push, that pendulum ignores pushes for 0.3 seconds. No push can swing it past the paper's edge.
+- Pushes and slides do nothing before the start or during a pause.
+- There are up to five targets. Each stays until it's hit, and a new one appears only on blank, dry paper that's off the preview.
+- A wet patch appears about every 3 seconds, on blank or inked paper, and dries without a trace after 15. It never overlaps another patch.
+- A preview that a key has replaced keeps patches away until the end of the next tick. After that it's no longer the pen's path, so a patch may appear there.
+- A patch smears once, all over, and is then gone. It doesn't change the pen's course. If the ink runs out during a smear, the rest of its blank cells stay blank.
+- The round ends as the last drop is used, and that drop can still hit a target.
+- N goes on to the next round number, and drops a drawing that hasn't been saved. So does quitting.
+- If a drawing's file name is taken, it gets -2, -3 and so on. Each round is saved once at most, and a save that fails can be tried again.
+- A running round is paused if the window becomes too small for it.

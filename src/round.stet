@@ -148,7 +148,7 @@ fn Round.step(edit self) {
   claim @targets == (old @targets).filter(target => not target.covers(@pen.cell()))
   claim @score.hits == old @score.hits + (old @targets).count(target => target.covers(@pen.cell()))
 
-  // A patch that's touched smears, and no other ink is used but for the pen's own cell.
+  // A patch that's touched is used up. Ink goes only there, and in the pen's own cell.
   claim @patches == (old @patches).filter(patch => not patch.covers(@pen.cell()))
   claim every cell: Cell {
     if @paper.is_inked(cell) and not (old @paper).is_inked(cell) {
