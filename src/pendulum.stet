@@ -57,6 +57,8 @@ fn turned(offset: Offset, momentum: Offset, notch: Notch) -> (Int, Int) {
 
   x = offset * notch.cosine + momentum * notch.sine
   y = momentum * notch.cosine - offset * notch.sine
+
+  // Turning keeps the distance from the center, and every notch has some friction.
   prove x * x + y * y <= unit * unit * (offset * offset + momentum * momentum) by { cases notch }
   proof rounding_shrinks(x)
   proof rounding_shrinks(y)

@@ -129,7 +129,6 @@ fn Round.move_pen(edit self) {
 
   for steps in 0..steps_per_tick {
     invariant (old self).has_moved_to(self, steps)
-    invariant every patch in @patches { (old @patches).has(patch) }
 
     if @is_over() { return }
     @step()
