@@ -1,44 +1,15 @@
 import system { FakeDisk }
+import ./game { Game }
 
 with Fs, Disk = FakeDisk.new()
-
-// The view, running with no terminal.
-type Game { app: App, session: ui.Session }
-
-fn Game.new() -> Game { Game { app: App.new(1), session: ui.Session.new((80, 24)) } }
-
-fn Game.screen(edit self) -> Text {
-  frame = @session.render((edit provider) => with ui.View = edit provider { show(edit @app) })
-  frame.text()
-}
-
-fn Game.press(edit self, keys: Str) {
-  @session.send_keys(keys)
-  _ = @screen()
-}
-
-fn Game.wait(edit self, time: Duration) {
-  for _ in 0..time.ms() / 50 {
-    @session.advance(50ms)
-    _ = @screen()
-  }
-}
-
-// Plays until the ink runs out. The pushes keep the pen from coming to rest first.
-fn Game.finish(edit self) {
-  @press(" ")
-  while @app.phase is :playing {
-    if @app.round.ticks % 100 == 0 { @app.apply(:push(:across, :forward)) }
-    if @app.round.ticks % 120 == 0 { @app.apply(:push(:down, :forward)) }
-    @app.tick()
-  }
-}
 
 test "nothing moves until Space is pressed, and then the pen follows the dots" {
   var game = Game.new()
   first = game.screen()
-  expect first.contains("◆") and first.contains("·") and first.contains("Space start")
-  expect first.count("(o)") == 5 + 1  // The line of help has one too.
+  expect first.contains("·") and first.contains("Space start")
+
+  // The line of help has one of each too.
+  expect first.count("◆") == 1 + 1 and first.count("(o)") == 5 + 1
   game.wait(200ms)
   expect game.screen() == first
 

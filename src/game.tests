@@ -1,0 +1,39 @@
+// The view, running with no terminal, for tests to play and look at.
+import extra/term_ui as ui
+import extra/tui { Frame }
+import ./app { App }
+import ./view
+
+pub data Game { app: App, session: ui.Session }
+
+pub fn Game.new(seed: u32 = 1) -> Game {
+  Game { app: App.new(seed), session: ui.Session.new((80, 24)) }
+}
+
+pub fn Game.frame(edit self) -> Frame {
+  @session.render((edit provider) => with ui.View = edit provider { view.show(edit @app) })
+}
+
+pub fn Game.screen(edit self) -> Text { @frame().text() }
+
+pub fn Game.press(edit self, keys: Str) {
+  @session.send_keys(keys)
+  _ = @frame()
+}
+
+pub fn Game.wait(edit self, time: Duration) {
+  for _ in 0..time.ms() / 50 {
+    @session.advance(50ms)
+    _ = @frame()
+  }
+}
+
+// Plays until the ink runs out. The pushes keep the pen from coming to rest first.
+pub fn Game.finish(edit self) {
+  @press(" ")
+  while @app.phase is :playing {
+    if @app.round.ticks % 100 == 0 { @app.apply(:push(:across, :forward)) }
+    if @app.round.ticks % 120 == 0 { @app.apply(:push(:down, :forward)) }
+    @app.tick()
+  }
+}
