@@ -131,3 +131,45 @@ test "a larger window shows the same screen in its middle" {
   large = game.screen()
   for row, line in small.lines() { expect large.lines()[3 + row] == " ".repeat(10) + line }
 }
+
+fn cells_showing(shown: Map<Cell, Glyph>, is_wanted: fn(Glyph) -> Bool) -> Set<Cell> {
+  Set.of(shown.filter_map((cell, glyph) => if is_wanted(glyph) { cell } else { none }))
+}
+
+// The dots, the pen itself, and the marks that stand in for dots on a patch or a target.
+fn Glyph.is_on_course(self) -> Bool { @char is '·' | '◆' | '!' or @style.color is :green }
+
+fn Glyph.is_wet(self) -> Bool { @char is '≈' | '~' | '!' }
+
+// This never looks at the round, so it holds the game to just what the player was shown.
+test "by the screen alone, the pen keeps to the dots, and new patches keep off them" {
+  set_time_limit(120s)
+  var course = Set<Cell>(), wet = Set<Cell>(), newly_wet = 0
+  watch_round(each(3, 4), (frame, _) => {
+    shown = paper_shown(frame)
+    course_now = cells_showing(shown, glyph => glyph.is_on_course())
+    wet_now = cells_showing(shown, glyph => glyph.is_wet())
+    if not course.is_empty() {
+      expect course.has_all(cells_showing(shown, glyph => glyph.char == '◆'))
+    }
+
+    appeared = wet_now.difference(wet)
+    expect not appeared.has_any(course) and not appeared.has_any(course_now)
+    newly_wet += appeared.size
+    (course, wet) = (course_now, wet_now)
+  })
+
+  expect newly_wet > 100
+}
+
+test "if no key is pressed, the pen inks each dot that was shown and no other cell" (seed: u32) {
+  var game = Game.new(seed)
+  dots = cells_showing(paper_shown(game.frame()), glyph => glyph.char == '·')
+  start = cells_showing(paper_shown(game.frame()), glyph => glyph.char == '◆')
+  game.press(" ")
+  game.wait(1.5s)
+
+  // The pen may leave its first cell before it has drawn there.
+  expect Set.of(game.app.round.paper.marks.keys()).union(start) == dots.union(start)
+  expect start.size == 1 and not dots.is_empty()
+}
