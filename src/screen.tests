@@ -5,20 +5,21 @@ import system { FakeDisk }
 import extra/tui { Frame, Style }
 import ./game { Game }
 import ./grid { Cell }
+import ./pendulum { Pendulum }
 import ./round { Round }
 
 with Fs, Disk = FakeDisk.new()
 
 data Glyph { char: Char, style: Style = Style {} }
 
-// What's inside the border, leaving out the blank cells.
-fn paper_shown(frame: Frame) -> Map<Cell, Glyph> {
+// What's in the 21 rows from `top` and the `width` columns from `left`, less the blank cells.
+fn glyphs_in(frame: Frame, left: Int, top: Int, width: Int) -> Map<Cell, Glyph> {
   var shown = Map<Cell, Glyph>()
-  for row, runs in frame.runs()[1..=21] {
-    var column = -1
+  for row, runs in frame.runs()[top..top + 21] {
+    var column = -left
     for run in runs {
       for char in run.text.chars {
-        if 0 <= column < 60 and char != ' ' {
+        if 0 <= column < width and char != ' ' {
           shown[Cell { column, row }] = Glyph { char, style: run.style }
         }
 
@@ -29,6 +30,8 @@ fn paper_shown(frame: Frame) -> Map<Cell, Glyph> {
 
   shown
 }
+
+fn paper_shown(frame: Frame) -> Map<Cell, Glyph> { glyphs_in(frame, 1, 1, 60) }
 
 // The pen's cell now, and at each step of the next second and a half.
 fn coming_path(round: Round) -> Set<Cell> {
@@ -172,4 +175,57 @@ test "if no key is pressed, the pen inks each dot that was shown and no other ce
   // The pen may leave its first cell before it has drawn there.
   expect Set.of(game.app.round.paper.marks.keys()).union(start) == dots.union(start)
   expect start.size == 1 and not dots.is_empty()
+}
+
+fn panel_shown(frame: Frame) -> Map<Cell, Glyph> { glyphs_in(frame, 63, 0, 17) }
+
+fn panel_line(shown: Map<Cell, Glyph>, row: grid.Row) -> Text {
+  var line = ""
+  for column in 0..17 {
+    line.push_char(shown.get(Cell { column, row })?.char else ' ')
+  }
+
+  line.trim_end()
+}
+
+fn expect_pendulum_shows(shown: Map<Cell, Glyph>, top: grid.Row, swinging: Pendulum) {
+  notch = Int(swinging.notch)
+  expect panel_line(shown, top).ends_with([" 5s", " 6s", " 7.5s", " 10s", " 15s"][notch])
+
+  // At its widest, the rod leans 0.6 of a dot sideways for each dot down from its pivot.
+  lean = F64(swinging.offset) / 1_000_000.0 * 0.6 * F64(4 * notch + 2)
+  column = (17 + lean.to_int_clamped(-17, 16)) / 2
+  expect shown.get(Cell { column, row: top + 2 + notch })?.char == '●'
+
+  for arrow in [Cell { column: 0, row: top + 6 }, Cell { column: 16, row: top + 6 }] {
+    expect shown.get(arrow)?.style
+      == Style { bold: swinging.can_push(), dim: not swinging.can_push() }
+  }
+}
+
+test "the panel shows the score, the ink and both pendulums, after every key and tick" {
+  set_time_limit(120s)
+  var best = 0
+  watch_round(each(1, 2), (frame, round) => {
+    shown = panel_shown(frame)
+    (score, ink) = (round.score, round.paper.ink)
+    expect panel_line(shown, 0) == "Score" + score.points.with_commas().pad_start(12)
+    worth = "+{score.next_target_worth()}"
+    expect panel_line(shown, 1) == if round.is_over() { "" } else { "Next target  {worth}" }
+
+    // The gauge is empty only when the ink has all gone, and is red for the last 100 drops.
+    filled = (ink * 9 + 599) / 600
+    gauge = "█".repeat(filled) + "─".repeat(9 - filled)
+    expect panel_line(shown, 2) == "Ink {gauge}" + "{ink}".pad_start(4)
+    color = shown.get(Cell { column: 4, row: 2 })?.style.color
+    if ink > 0 {
+      expect color == if ink <= 100 { tui.Color.red } else { :magenta }
+    }
+
+    expect_pendulum_shows(shown, 5, round.pen.across)
+    expect_pendulum_shows(shown, 14, round.pen.down)
+    best = score.points
+  })
+
+  expect best > 0
 }
