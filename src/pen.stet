@@ -57,6 +57,12 @@ pub fn Pen.apply(edit self, control: Control) {
   // A control changes where the pen is going, and never where it is.
   claim @dot() == (old self).dot()
 
+  // It leaves the other pendulum alone.
+  claim match control {
+    :push(:across, _) | :slide(:across, _) => @down == old @down
+    :push(:down, _) | :slide(:down, _) => @across == old @across
+  }
+
   match control {
     :push(:across, push) => @across.push(push)
     :push(:down, push) => @down.push(push)

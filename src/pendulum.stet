@@ -42,11 +42,16 @@ pub type Pendulum {
   // It never has the energy to swing past its reach.
   claim @offset * @offset + @momentum * @momentum <= reach * reach
 
+// The square of the swing's width.
+spec fn Pendulum.energy(self) -> Int { @offset * @offset + @momentum * @momentum }
+
 // Returns a pendulum that has been pulled aside and is about to be let go.
 pub fn Pendulum.new(notch: Notch, offset: Offset) -> Pendulum { Pendulum { notch, offset } }
 
 pub fn Pendulum.step(edit self) {
   claim (@offset - old @offset).abs() <= max_stride
+  claim @energy() <= (old self).energy() and @notch == old @notch
+  claim @steps_to_recover == max(old @steps_to_recover - 1, 0)
 
   (@offset, @momentum) = turned(@offset, @momentum, @notch)
   if @steps_to_recover > 0 { @steps_to_recover -= 1 }
@@ -73,7 +78,17 @@ pub fn Pendulum.can_push(self) -> Bool { @steps_to_recover == 0 }
 
 // A push along with the swing widens it, as far as the reach allows. One against it narrows it.
 pub fn Pendulum.push(edit self, push: Push) {
-  claim @offset == old @offset
+  claim @offset == old @offset and @notch == old @notch
+
+  // A push that's taken starts a wait of 0.3 seconds, and one during the wait changes nothing.
+  claim if old @steps_to_recover == 0 {
+    @steps_to_recover * 10 == steps_per_second * 3
+  } else {
+    self == old self
+  }
+
+  // It never acts against the way that it was meant.
+  claim if push is :forward { @momentum >= old @momentum } else { @momentum <= old @momentum }
 
   if not @can_push() { return }
   limit = (reach * reach - @offset * @offset).isqrt()
@@ -88,7 +103,9 @@ pub fn Pendulum.push(edit self, push: Push) {
 
 // Moves the weight one notch, unless it's at that end of the rod. The swing keeps its width.
 pub fn Pendulum.slide(edit self, slide: Slide) {
-  claim @offset == old @offset
+  // Only the notch changes, so the swing and any wait after a push go on as they were.
+  claim self == Pendulum { ..old self, notch: @notch }
+  claim Int(@notch) == (Int(old @notch) + if slide is :raise { -1 } else { 1 }).clamp(0, 4)
 
   position = match slide {
     :raise => Int(@notch) - 1
@@ -98,7 +115,12 @@ pub fn Pendulum.slide(edit self, slide: Slide) {
   if Notch.all.get(position) is some(notch) { @notch = notch }
 }
 
-pub fn Pendulum.is_at_rest(self) -> Bool { @swing() < resting_swing }
+pub fn Pendulum.is_at_rest(self) -> Bool {
+  // Its swing is under a fortieth of its reach.
+  claim result == (40 * 40 * @energy() < reach * reach)
+
+  @swing() < resting_swing
+}
 
 // How far from the middle it will swing, if it's left alone.
 fn Pendulum.swing(self) -> Int { (@offset * @offset + @momentum * @momentum).isqrt() }

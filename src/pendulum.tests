@@ -59,6 +59,39 @@ test "raising the weight quickens the swing, and the weight stops at each end" {
   expect pendulum.notch.period == 15s
 }
 
+// The farthest that it swings in the next 15 seconds, which is at least one whole swing.
+fn Pendulum.extent(self) -> Int {
+  var pendulum = self, farthest = 0
+  for step in 1..=15 * steps_per_second {
+    pendulum.step()
+
+    // This undoes the friction, so that slow and fast swings can be compared.
+    fading = 0.5.pow(F64(step) / F64(40 * steps_per_second))
+    farthest = max(farthest, (F64(pendulum.offset.abs()) / fading).to_int_clamped(0, 2 * reach))
+  }
+
+  farthest
+}
+
+test "a slide keeps the swing's width, at any point in the swing" {
+  var pendulum = Pendulum.new(each(Notch.all), 800_000)
+  pendulum.run(each(0s, 1s, 2s, 4s, 8s, 11s))
+  width = pendulum.extent()
+  pendulum.slide(each(Slide.all))
+  expect (pendulum.extent() - width).abs() < 2000
+}
+
+test "a slide neither ends nor lengthens the wait after a push" {
+  var pendulum = Pendulum.new(:middle, 0)
+  pendulum.push(each(Push.all))
+  pendulum.run(100ms)
+  pendulum.slide(each(Slide.all))
+  pendulum.run(190ms)
+  expect not pendulum.can_push()
+  pendulum.step()
+  expect pendulum.can_push()
+}
+
 test "left alone, it comes to rest" {
   var pendulum = Pendulum.new(:middle, reach)
   pendulum.run(3m)
