@@ -37,6 +37,11 @@ pub spec fn Pen.after(self, steps: Int) -> Pen {
   if steps <= 0 { self } else { @after(steps - 1).stepped() }
 }
 
+// Whether any of the pen's next steps lands on one of these cells, if nobody touches it.
+pub spec fn Pen.crosses(self, cells: [Cell], steps: Int) -> Bool {
+  steps > 0 and (cells.has(@after(steps).cell()) or @crosses(cells, steps - 1))
+}
+
 // Returns the pen's cell now, and after each of the coming steps.
 pub fn Pen.preview(self) -> List<Cell> {
   claim result.size == preview_steps + 1

@@ -70,7 +70,11 @@ pub fn Round.ending(self) -> Ending? {
   if @paper.ink == 0 { :out_of_ink } else if @pen.is_at_rest() { :at_rest } else { none }
 }
 
-pub fn Round.is_over(self) -> Bool { @ending() is not none }
+pub fn Round.is_over(self) -> Bool {
+  claim result == (@paper.ink == 0 or @pen.is_at_rest())
+
+  @ending() is not none
+}
 
 // Whether the cell is in the preview, or has been at any time since the last tick.
 spec fn Round.has_shown(self, cell: Cell) -> Bool {
@@ -82,7 +86,10 @@ pub fn Round.apply(edit self, control: Control) {
     if (old self).has_shown(cell) { @has_shown(cell) }
   }
 
-  claim @patches == old @patches
+  // A control draws nothing, scores nothing and leaves the pen where it is.
+  claim identical(self, Round { ..old self, pen: @pen, previewed: @previewed })
+  claim @pen.dot() == (old @pen).dot()
+  claim if (old self).is_over() { identical(self, old self) }
 
   if @is_over() { return }
   @previewed.extend(@pen.preview())
@@ -96,8 +103,12 @@ pub fn Round.tick(edit self) {
       or every cell in patch.cells { not (old self).has_shown(cell) and not @has_shown(cell) }
   }
 
-  // The pen takes the steps that the preview showed, and inks the cell at each of them.
-  claim @is_over() or (old self).has_moved_to(self, steps_per_tick)
+  // The pen takes a whole tick's steps, or those that are left of the round.
+  claim any steps in 0..=steps_per_tick {
+    (steps == steps_per_tick or @is_over()) and (old self).has_advanced_to(self, steps)
+  }
+
+  claim if (old self).is_over() { identical(self, old self) }
 
   if @is_over() { return }
   @previewed.extend(@pen.preview())
@@ -117,22 +128,100 @@ pub fn Round.tick(edit self) {
   @previewed.clear()
 }
 
+// All that these steps of the pen should have done to the round.
+spec fn Round.has_advanced_to(self, later: Round, steps: Int) -> Bool {
+  @has_moved_to(later, steps)
+    and @has_inked_only_its_path(later, steps)
+    and @has_smeared_its_path(later, steps)
+    and @has_counted_its_path(later, steps)
+}
+
+// The pen has taken the steps that the preview showed, and inked the cell at each of them. It
+// hasn't gone on after coming to rest.
 spec fn Round.has_moved_to(self, later: Round, steps: Int) -> Bool {
-  later.pen == @pen.after(steps)
-    and every step in 1..=steps { later.paper.is_inked(@pen.after(step).cell()) }
+  later.pen == @pen.after(steps) and every step in 1..=steps {
+    later.paper.is_inked(@pen.after(step).cell()) and not @pen.after(step - 1).is_at_rest()
+  }
+}
+
+// All the old ink is still there, and new ink is only on the pen's path or a patch that it touched.
+spec fn Round.has_inked_only_its_path(self, later: Round, steps: Int) -> Bool {
+  every cell: Cell {
+    if @paper.is_inked(cell) {
+      later.paper.is_inked(cell)
+    } else if later.paper.is_inked(cell) {
+      @pen.crosses([cell], steps)
+        or any patch in @patches { patch.cells.has(cell) and @pen.crosses(patch.cells, steps) }
+    } else {
+      true
+    }
+  }
+}
+
+// A patch that the pen touched is inked all over, unless the ink ran out.
+spec fn Round.has_smeared_its_path(self, later: Round, steps: Int) -> Bool {
+  every patch in @patches {
+    if @pen.crosses(patch.cells, steps) and later.paper.ink > 0 {
+      every cell in patch.cells { later.paper.is_inked(cell) }
+    }
+  }
+}
+
+// Each target and patch on the pen's path has counted once, and no other has.
+spec fn Round.has_counted_its_path(self, later: Round, steps: Int) -> Bool {
+  later.score.hits == @score.hits + @targets.count(target => @pen.crosses(target.cells, steps))
+    and later.score.smears
+      == @score.smears + @patches.count(patch => @pen.crosses(patch.cells, steps))
 }
 
 fn Round.move_pen(edit self) {
-  claim @is_over() or (old self).has_moved_to(self, steps_per_tick)
+  claim any steps in 0..=steps_per_tick {
+    (steps == steps_per_tick or @is_over()) and (old self).has_advanced_to(self, steps)
+  }
+
   claim every patch in @patches { (old @patches).has(patch) }
   claim identical(@previewed, old @previewed)
 
   for steps in 0..steps_per_tick {
     invariant (old self).has_moved_to(self, steps)
+    invariant (old self).has_inked_only_its_path(self, steps)
+    invariant (old self).has_smeared_its_path(self, steps)
+    invariant (old self).has_counted_its_path(self, steps)
+    invariant @targets
+      == (old @targets).filter(target => not (old @pen).crosses(target.cells, steps))
+    invariant @patches == (old @patches).filter(patch => not (old @pen).crosses(patch.cells, steps))
 
     if @is_over() { return }
     @step()
+
+    // What's left is what was left before this step, less what this step landed on.
+    proof filter_again(
+      old @targets,
+      target => not (old @pen).crosses(target.cells, steps),
+      target => target.covers(@pen.cell()),
+      target => (old @pen).crosses(target.cells, steps + 1),
+    )
+    proof filter_again(
+      old @patches,
+      patch => not (old @pen).crosses(patch.cells, steps),
+      patch => patch.covers(@pen.cell()),
+      patch => (old @pen).crosses(patch.cells, steps + 1),
+    )
   }
+}
+
+// Removing some items and then some more is the same as removing them all at once.
+proof fn filter_again<T: Exact>(
+  items: [T],
+  was_kept: fn(T) -> Bool,
+  goes_now: fn(T) -> Bool,
+  is_gone: fn(T) -> Bool,
+) {
+  require every item in items { is_gone(item) == (not was_kept(item) or goes_now(item)) }
+  claim items.filter(was_kept).filter(item => not goes_now(item))
+    == items.filter(item => not is_gone(item))
+  claim items.count(is_gone)
+    == items.count(item => not was_kept(item)) + items.filter(was_kept).count(goes_now)
 }
 
 // Moves the pen by a dot at most, and deals with whatever it lands on.
@@ -149,10 +238,18 @@ fn Round.step(edit self) {
 
   // A patch that's touched is used up. Ink goes only there, and in the pen's own cell.
   claim @patches == (old @patches).filter(patch => not patch.covers(@pen.cell()))
+  claim @score.smears
+    == old @score.smears + (old @patches).count(patch => patch.covers(@pen.cell()))
   claim every cell: Cell {
     if @paper.is_inked(cell) and not (old @paper).is_inked(cell) {
       cell == @pen.cell()
         or (old @patches).any(patch => patch.covers(@pen.cell()) and patch.covers(cell))
+    }
+  }
+
+  claim every patch in old @patches {
+    if patch.covers(@pen.cell()) and @paper.ink > 0 {
+      every cell in patch.cells { @paper.is_inked(cell) }
     }
   }
 
@@ -162,7 +259,14 @@ fn Round.step(edit self) {
   for _ in 0..@targets.count(target => target.covers(cell)) { @score.add_hit() }
   @targets.retain(target => not target.covers(cell))
 
-  for patch in @patches {
+  for at, patch in @patches {
+    // The prover can find this by itself, but only after a long search.
+    invariant every done in @patches[..at] {
+      if done.covers(cell) and @paper.ink > 0 {
+        every wet in done.cells { @paper.is_inked(wet) }
+      }
+    }
+
     if not patch.covers(cell) { continue }
     for wet in patch.cells { @paper.smear(wet) }
     @score.add_smear()

@@ -22,14 +22,17 @@ type Onlooker {
   smears: Int = 0,
   streak: Int = 0,
   points: Int = 0,
+  pen: Pen,
 }
 
 fn Onlooker.follow_tick(edit self, game: Round) {
   var targets = copy game.targets, patches = copy game.patches
+  @pen = game.pen
 
   // A tick is 50 ms, which is the first four steps of the preview.
   for cell in game.pen.preview()[1..=4] {
-    if @inked.size == 600 { return }
+    if @inked.size == 600 or @pen.is_at_rest() { return }
+    @pen = @pen.stepped()
     @inked.add(cell)
     if targets.find_where(target => target.cells.has(cell)) is some(at) {
       _ = targets.remove(at)
@@ -49,23 +52,32 @@ fn Onlooker.follow_tick(edit self, game: Round) {
   }
 }
 
-test "an onlooker agrees about the ink and the score, all through a round" (seed: u32) {
-  set_time_limit(120s)
-  var game = Round.new(seed), rng = random.new(seed), onlooker = Onlooker {}
+// Plays a round with this chance of a key before each tick, and returns it once it's over.
+fn play_before_onlooker(seed: u32, key_chance: F64) -> Round {
+  var game = Round.new(seed), rng = random.new(seed)
+  var onlooker = Onlooker { pen: game.pen }
   while not game.is_over() {
-    if rng.chance(0.2) { game.apply(controls[rng.below(controls.size)]) }
+    if rng.chance(key_chance) { game.apply(controls[rng.below(controls.size)]) }
     onlooker.follow_tick(game)
     game.tick()
-
-    // The onlooker can't tell at which step of a tick the pen came to rest.
-    if game.ending() == :at_rest { return }
-    expect game.paper.ink == 600 - onlooker.inked.size
+    expect game.pen == onlooker.pen and game.paper.ink == 600 - onlooker.inked.size
     expect game.score.hits == onlooker.hits and game.score.smears == onlooker.smears
     expect game.score.points == onlooker.points
     expect game.targets.size <= 5 and game.patches.size <= 5
   }
 
   expect onlooker.inked.all(cell => game.paper.is_inked(cell))
+  game
+}
+
+test "an onlooker agrees about the ink and the score, all through a round" (seed: u32) {
+  set_time_limit(120s)
+  _ = play_before_onlooker(seed, 0.2)
+}
+
+test "an onlooker agrees up to the very step at which the pen comes to rest" {
+  set_time_limit(120s)
+  expect play_before_onlooker(each(1, 2, 3), 0.0).ending() == :at_rest
 }
 
 // How good a preview looks: it should cross targets, and above all no patches.
