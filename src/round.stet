@@ -45,8 +45,19 @@ pub type Round {
     }
   }
 
+  // There are up to five targets, and no step can land on two of them, or on two patches.
+  claim @targets.size <= 5
+  claim every cell: Cell { @targets.count(target => target.covers(cell)) <= 1 }
+  claim every cell: Cell { @patches.count(patch => patch.covers(cell)) <= 1 }
+
+  // Every patch is still wet, and will have dried 15 seconds from now.
+  claim every patch in @patches { @ticks < patch.dries_at <= @ticks + 15 * ticks_per_second }
+
 // The same seed and the same controls at the same ticks give the same round.
 pub fn Round.new(seed: Int) -> Round {
+  claim result.paper.ink == 600 and result.score == Score.new() and not result.is_over()
+  claim result.targets.size == 5 and result.patches.is_empty()
+
   var rng = random.new(seed)
 
   // Two weights on the same notch would only draw an ellipse.
@@ -108,12 +119,58 @@ pub fn Round.tick(edit self) {
     (steps == steps_per_tick or @is_over()) and (old self).has_advanced_to(self, steps)
   }
 
+  // A new patch has 15 seconds to go, and a new target is off the preview.
+  claim every patch in @patches {
+    (old @patches).has(patch) or patch.dries_at == @ticks + 15 * ticks_per_second
+  }
+
+  claim every target in @targets {
+    (old @targets).has(target) or every cell in target.cells { not @pen.preview().has(cell) }
+  }
+
+  claim @is_over() or @ticks == old @ticks + 1
   claim if (old self).is_over() { identical(self, old self) }
 
   if @is_over() { return }
   @previewed.extend(@pen.preview())
   @move_pen()
   if @is_over() { return }
+
+  prove (old self).has_advanced_to(self, steps_per_tick)
+
+  // A target that was crossed has ink on it, so it can't appear again.
+  prove every target in old @targets {
+    if (old @pen).crosses(target.cells, steps_per_tick) {
+      any cell in target.cells { @paper.is_inked(cell) }
+    }
+  } by {
+    unfold (old @pen).crosses(target.cells, steps_per_tick) 5
+  }
+
+  @renew_targets_and_patches()
+  prove (old self).has_moved_to(self, steps_per_tick)
+  prove (old self).has_inked_only_its_path(self, steps_per_tick)
+  prove (old self).has_smeared_its_path(self, steps_per_tick)
+  prove (old self).has_counted_its_path(self, steps_per_tick)
+  prove (old self).has_left_what_it_missed(self, steps_per_tick)
+  prove (old self).has_advanced_to(self, steps_per_tick)
+}
+
+// The second half of a tick, in which time passes, old patches dry and new things appear.
+fn Round.renew_targets_and_patches(edit self) {
+  claim @pen == old @pen and identical(@paper, old @paper) and @score == old @score
+  claim @ticks == old @ticks + 1
+  claim every target in old @targets { @targets.has(target) }
+  claim every target in @targets {
+    (old @targets).has(target) or every cell in target.cells { not @pen.preview().has(cell) }
+  }
+
+  claim every patch in old @patches { @patches.has(patch) == (@ticks < patch.dries_at) }
+  claim every patch in @patches {
+    (old @patches).has(patch)
+      or (patch.dries_at == @ticks + ticks_to_dry
+        and every cell in patch.cells { not (old self).has_shown(cell) and not @has_shown(cell) })
+  }
 
   @previewed.extend(@pen.preview())
   @ticks += 1
@@ -134,6 +191,7 @@ spec fn Round.has_advanced_to(self, later: Round, steps: Int) -> Bool {
     and @has_inked_only_its_path(later, steps)
     and @has_smeared_its_path(later, steps)
     and @has_counted_its_path(later, steps)
+    and @has_left_what_it_missed(later, steps)
 }
 
 // The pen has taken the steps that the preview showed, and inked the cell at each of them. It
@@ -174,13 +232,25 @@ spec fn Round.has_counted_its_path(self, later: Round, steps: Int) -> Bool {
       == @score.smears + @patches.count(patch => @pen.crosses(patch.cells, steps))
 }
 
+// A target stays until it's crossed, and a patch until it's touched or has dried.
+spec fn Round.has_left_what_it_missed(self, later: Round, steps: Int) -> Bool {
+  (every target in @targets {
+    later.targets.has(target) == not @pen.crosses(target.cells, steps)
+  })
+    and every patch in @patches {
+      later.patches.has(patch)
+        == (not @pen.crosses(patch.cells, steps) and later.ticks < patch.dries_at)
+    }
+}
+
 fn Round.move_pen(edit self) {
   claim any steps in 0..=steps_per_tick {
     (steps == steps_per_tick or @is_over()) and (old self).has_advanced_to(self, steps)
   }
 
   claim every patch in @patches { (old @patches).has(patch) }
-  claim identical(@previewed, old @previewed)
+  claim every target in @targets { (old @targets).has(target) }
+  claim identical(@previewed, old @previewed) and @ticks == old @ticks
 
   for steps in 0..steps_per_tick {
     invariant (old self).has_moved_to(self, steps)
@@ -278,6 +348,12 @@ fn Round.step(edit self) {
 // Places the target if it would be on clean paper, and off the preview, so that it has to be
 // earned.
 fn Round.offer_target(edit self, target: Target) {
+  proved require @targets.size < max_targets
+  claim identical(self, Round { ..old self, targets: @targets, targets_placed: @targets_placed })
+  claim @targets == old @targets
+    or (@targets == old @targets + [target]
+      and every cell in target.cells { not @pen.preview().has(cell) })
+
   preview = @pen.preview()
   if target.cells.any(cell => @paper.is_inked(cell) or @is_taken(cell) or preview.has(cell)) {
     return
@@ -288,9 +364,11 @@ fn Round.offer_target(edit self, target: Target) {
 }
 
 fn Round.offer_patch(edit self, take patch: Patch) {
-  claim every placed in @patches {
-    (old @patches).has(placed) or every cell in placed.cells { not @previewed.has(cell) }
-  }
+  proved require patch.dries_at == @ticks + ticks_to_dry
+  claim identical(self, Round { ..old self, patches: @patches, next_patch_at: @next_patch_at })
+  claim @patches == old @patches
+    or (@patches == old @patches + [old patch]
+      and every cell in (old patch).cells { not @previewed.has(cell) })
 
   if patch.cells.any(cell => @previewed.has(cell) or @is_taken(cell)) { return }
   @patches.push(patch)

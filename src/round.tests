@@ -111,7 +111,7 @@ fn patch_in_the_way(dries_at: Size) -> Patch {
 test "a patch that's touched smears once, at a drop for each cell, and ends the streak" {
   var round = level_round()
   round.place_target(10, 10)
-  round.patches.push(patch_in_the_way(1000))
+  round.patches.push(patch_in_the_way(300))
   for _ in 0..10 * pendulum.steps_per_second { round.step() }
   expect round.score.hits == 1 and round.score.smears == 1 and round.patches.is_empty()
   expect round.score.next_target_worth() == 100
@@ -123,7 +123,7 @@ test "a patch that's touched smears once, at a drop for each cell, and ends the 
 
 test "a smear spreads only as far as the ink lasts" {
   var round = level_round()
-  round.patches.push(patch_in_the_way(1000))
+  round.patches.push(patch_in_the_way(300))
   for cell in 0..577 {
     round.paper.draw(grid.Dot { x: cell % 60 * 2, y: (20 - cell / 60) * 4 })
   }
@@ -138,6 +138,19 @@ test "a patch that has dried is harmless" {
   round.patches.push(patch_in_the_way(10))
   for _ in 0..30 { round.tick() }
   expect round.pen.cell().column > 21 and round.score.smears == 0
+}
+
+fn is_off_the_level(patch: Patch) -> Bool { patch.cells.all(cell => cell.row != 10) }
+
+test "a patch that's never touched is there for exactly 15 seconds, and leaves no trace" {
+  var round = level_round()
+  while not round.patches.any(is_off_the_level) { round.tick() }
+  patch = round.patches.first_where(is_off_the_level) else panic("it has just appeared")
+  for _ in 0..299 { round.tick() }
+  expect round.patches.has(patch)
+
+  round.tick()
+  expect not round.patches.has(patch) and not patch.cells.any(cell => round.paper.is_inked(cell))
 }
 
 test "patches keep appearing, and never where the preview has been" (seed: Int) {
@@ -160,4 +173,23 @@ test "patches keep appearing, and never where the preview has been" (seed: Int) 
   }
 
   expect 3 <= appeared <= 4
+}
+
+test "patches appear at least 3 seconds apart, and seldom much more" {
+  var round = Round.new(each(1..=3)), appeared_at = List<Size>()
+  for _ in 0..60 * ticks_per_second {
+    before = round.patches
+    round.tick()
+    if round.patches.any(patch => not before.has(patch)) { appeared_at.push(round.ticks) }
+  }
+
+  expect appeared_at.size >= 19
+  for at in 1..appeared_at.size { expect appeared_at[at] - appeared_at[at - 1] >= 60 }
+}
+
+test "a target that's hit is soon replaced" {
+  var round = Round.new(each(1..=3))
+  while round.score.hits == 0 { round.tick() }
+  for _ in 0..ticks_per_second { round.tick() }
+  expect round.targets.size == 5
 }

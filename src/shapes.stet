@@ -25,6 +25,8 @@ pub fn Patch.covers(self, cell: Cell) -> Bool { @cells.has(cell) }
 
 // A patch is a row of 7 cells, with a shorter and uneven row above and below.
 pub fn random_patch(edit rng: random.Rng, dries_at: Size) -> Patch {
+  claim result.dries_at == dries_at
+
   center = random_center(edit rng)
   var cells = List<Cell>()
   for row in center.row - 1..=center.row + 1 {
