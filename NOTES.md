@@ -16,7 +16,7 @@
 ## Other rules
 - A cell is one character of the 60 by 21 paper. The pen draws finer dots inside a cell, at no further cost.
 - A weight has five notches, for swings of 5, 6, 7.5, 10 and 15 seconds. Sliding it keeps the swing's width.
-- A swing that's left alone halves in 40 seconds. The pen is at rest once both swings are under a fortieth of their reach.
+- A swing that's left alone halves in 40 seconds. The pen is at rest once both swings are under a fortieth of their reach, and a push that leaves them so ends the round at once.
 - After a push, that pendulum ignores pushes for 0.3 seconds. No push can swing it past the paper's edge.
 - Pushes and slides do nothing before the start or during a pause.
 - There are up to five targets. Each stays until it's hit, and a new one appears only on blank, dry paper that's off the preview.

@@ -13,6 +13,8 @@ pub type App {
   pub readonly phase: Phase = :ready,
   pub readonly saving: Saving = :unsaved,
 }
+  // The drawing can be saved as soon as the round has ended, and no sooner.
+  claim (@phase is :over) == @round.is_over()
 
 pub fn App.new(seed: u32) -> App { App { seed, round: Round.new(seed) } }
 
@@ -26,7 +28,11 @@ pub fn App.pause(edit self) {
 
 // A push has to be timed, so controls do nothing while the clock is stopped.
 pub fn App.apply(edit self, control: Control) {
-  if @phase is :playing { @round.apply(control) }
+  if @phase is not :playing { return }
+  @round.apply(control)
+
+  // A push against the swing can stop the pen dead.
+  if @round.is_over() { @phase = :over }
 }
 
 pub fn App.tick(edit self) {

@@ -156,3 +156,27 @@ test "a save that fails says so, and can be tried again" {
   game.press("\r")
   expect game.screen().contains("Saved as pendulums-1.txt")
 }
+
+// A push that would stop the pen dead just now, if there is one.
+fn stopping_key(app: App) -> Text? {
+  ["\x1b[A", "\x1b[B", "\x1b[C", "\x1b[D"].first_where(keys => {
+    var trial = Game { app, session: ui.Session.new((80, 24)) }
+    trial.press(keys)
+    trial.app.round.is_over()
+  })
+}
+
+test "a push that stops the pen ends the round at once, so the drawing can be saved" {
+  var game = Game.new()
+  game.press(" ")
+  while not game.app.round.pen.across.is_at_rest() { game.app.tick() }
+  game.press("\x1b[B")
+  while stopping_key(game.app) is none { game.app.tick() }
+  expect not game.app.round.is_over()
+
+  // Space comes before the next tick, and mustn't pause a round that has ended.
+  key = stopping_key(game.app) else panic("the loop has just found one")
+  game.press("{key} \r")
+  expect game.screen().contains(" The pen has stopped: ")
+  expect game.screen().contains("Saved as pendulums-1.txt")
+}
