@@ -19,15 +19,21 @@ pub type App {
 pub fn App.new(seed: u32) -> App { App { seed, round: Round.new(seed) } }
 
 pub fn App.resume(edit self) {
+  claim identical(self, App { ..old self, phase: @phase })
+
   if @phase is :ready | :paused { @phase = :playing }
 }
 
 pub fn App.pause(edit self) {
+  claim identical(self, App { ..old self, phase: @phase })
+
   if @phase is :playing { @phase = :paused }
 }
 
 // A push has to be timed, so controls do nothing while the clock is stopped.
 pub fn App.apply(edit self, control: Control) {
+  claim if old @phase is :playing { Round.apply.calls.size == 1 } else { identical(self, old self) }
+
   if @phase is not :playing { return }
   @round.apply(control)
 
@@ -36,6 +42,8 @@ pub fn App.apply(edit self, control: Control) {
 }
 
 pub fn App.tick(edit self) {
+  claim if old @phase is :playing { Round.tick.calls.size == 1 } else { identical(self, old self) }
+
   if @phase is not :playing { return }
   @round.tick()
   if @round.is_over() { @phase = :over }
@@ -43,6 +51,19 @@ pub fn App.tick(edit self) {
 
 // A finished drawing is saved once, however often the key is pressed. A failed save can be retried.
 pub fn App.save(edit self) {
+  claim identical(self, App { ..old self, saving: @saving })
+
+  // It saves this round, and only if that has ended and hasn't been saved.
+  claim before drawing.save(saved_round, seed) {
+    identical(saved_round, old @round)
+      and seed == old @seed
+      and old @phase is :over
+      and old @saving is not :saved(_)
+  }
+
+  // It says that the drawing is saved only if it is.
+  claim if @saving is :saved(_) { old @saving is :saved(_) or drawing.save returned _ }
+
   if @phase is not :over or @saving is :saved(_) { return }
   name = drawing.save(@round, @seed) catch e {
     @saving = :failed("{e.reason}")

@@ -26,6 +26,9 @@ pub fn as_text(round: Round, seed: u32) -> Text {
 
 // Saves the drawing in the working folder under the first name that's free, and returns that name.
 pub fn save(round: Round, seed: u32) -> Text {
+  claim before io.save_new(_, contents) { contents == as_text(round, seed).bytes }
+  claim if succeeds { io.save_new returned _ }
+
   text = as_text(round, seed)
   var attempt = 1
   loop {
