@@ -28,7 +28,8 @@ pub fn Game.wait(edit self, time: Duration) {
   }
 }
 
-// Plays until the ink runs out. The pushes keep the pen from coming to rest first.
+// Plays round 1 until the ink runs out. The pushes keep the pen from coming to rest first. In some
+// other rounds they would hold it on a loop of old ink for ever.
 pub fn Game.finish(edit self) {
   @press(" ")
   while @app.phase is :playing {

@@ -41,6 +41,24 @@ test "the pen inks just the cells that the preview showed" (seed: Int) {
   expect Set.of(round.paper.marks.keys()) == Set.of(preview[1..])
 }
 
+test "the drawing has each dot that the pen has visited, and no other" (seed: Int) {
+  var round = Round.new(seed), rng = random.new(seed), patterns = Map<Cell, u8>()
+  for _ in 0..5 * ticks_per_second {
+    if rng.chance(0.2) { round.apply(random_control(edit rng)) }
+    var ahead = copy round.pen
+    for _ in 0..4 {
+      ahead = ahead.stepped()
+      patterns.get_or_insert(ahead.cell(), 0) |= ahead.dot().bit()
+    }
+
+    round.tick()
+  }
+
+  for cell, mark in round.paper.marks {
+    if mark is :line(pattern) { expect patterns.get(cell) == pattern }
+  }
+}
+
 // A bare sheet, with the pen at the left edge and about to swing to and fro along row 10.
 fn level_round() -> Round {
   pen = Pen { across: Pendulum.new(:top, -reach), down: Pendulum.new(:top, 0) }

@@ -127,6 +127,16 @@ test "the paper shows the round and nothing else, after every key and tick" {
   expect seen.has_all(Set.of(["o yellow", "o green", "≈ cyan", "≈ red", "! red", "~ cyan"]))
 }
 
+test "the ink changes color every 50 drops" {
+  var game = Game.new()
+  game.finish()
+  shown = paper_shown(game.frame())
+  colors = game.app.round.paper.marks.keys().map(cell => shown.get(cell)?.style.color)
+  for drop in 1..600 {
+    expect (colors[drop] != colors[drop - 1]) == (drop % 50 == 0)
+  }
+}
+
 test "a larger window shows the same screen in its middle" {
   var game = Game.new()
   small = game.screen()

@@ -20,6 +20,16 @@ test "nothing moves until Space is pressed, and then the pen follows the dots" {
   expect game.screen().contains("≈≈≈≈≈≈≈")
 }
 
+test "a tick comes every 50 ms, so the round's seconds are real ones" {
+  var game = Game.new()
+  game.press(" ")
+  for elapsed_ms in 1..=200 {
+    game.session.advance(1ms)
+    _ = game.frame()
+    expect game.app.round.ticks == elapsed_ms / 50
+  }
+}
+
 test "each key works its own control, with or without Caps Lock" {
   (keys, control) = each(
     ("\x1b[D", Control.push(:across, :backward)),
@@ -102,6 +112,8 @@ test "the panel shows the ink, and each weight's place and period" {
   expect lines[2].ends_with("Ink █████████ {game.app.round.paper.ink}")
   expect lines[5].ends_with("Across         5s") and lines[7].contains("●")
   expect lines[14].ends_with("Up and down   15s") and lines[20].contains("●")
+  expect lines[11].contains("│ ←") and lines[11].ends_with("→")
+  expect lines[20].contains("│ ↑") and lines[20].ends_with("↓")
 }
 
 fn saved_text(name: Str) -> Text {
@@ -128,6 +140,18 @@ test "Enter saves just the drawing that's on the screen, with its score, and onl
   summary = saved[21].strip_prefix("Two Pendulums One Pen, round 1: ") else panic("no caption")
   expect summary.starts_with("{game.app.round.score.points.with_commas()} points, ")
   expect shown[22].contains(" Out of ink: {summary} ")
+}
+
+test "N brings the round that its number names, which can be saved in its turn" {
+  var game = Game.new()
+  game.finish()
+  game.press("\rn")
+  var second = Game.new(2)
+  expect game.screen() == second.screen() and game.screen().contains(" round 2 ")
+  game.press(" ")
+  while game.app.phase is :playing { game.app.tick() }
+  game.press("\r")
+  expect saved_text("pendulums-2.txt").contains("round 2: ") and Fs.files.size == 2
 }
 
 test "a drawing isn't saved before it's finished" {
