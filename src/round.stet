@@ -148,11 +148,6 @@ pub fn Round.tick(edit self) {
   }
 
   @renew_targets_and_patches()
-  prove (old self).has_moved_to(self, steps_per_tick)
-  prove (old self).has_inked_only_its_path(self, steps_per_tick)
-  prove (old self).has_smeared_its_path(self, steps_per_tick)
-  prove (old self).has_counted_its_path(self, steps_per_tick)
-  prove (old self).has_left_what_it_missed(self, steps_per_tick)
   prove (old self).has_advanced_to(self, steps_per_tick)
 }
 
@@ -191,7 +186,8 @@ spec fn Round.has_advanced_to(self, later: Round, steps: Int) -> Bool {
     and @has_inked_only_its_path(later, steps)
     and @has_smeared_its_path(later, steps)
     and @has_counted_its_path(later, steps)
-    and @has_left_what_it_missed(later, steps)
+    and @has_kept_missed_targets(later, steps)
+    and @has_kept_missed_patches(later, steps)
 }
 
 // The pen has taken the steps that the preview showed, and inked the cell at each of them. It
@@ -232,15 +228,19 @@ spec fn Round.has_counted_its_path(self, later: Round, steps: Int) -> Bool {
       == @score.smears + @patches.count(patch => @pen.crosses(patch.cells, steps))
 }
 
-// A target stays until it's crossed, and a patch until it's touched or has dried.
-spec fn Round.has_left_what_it_missed(self, later: Round, steps: Int) -> Bool {
-  (every target in @targets {
+// A target stays until it's crossed.
+spec fn Round.has_kept_missed_targets(self, later: Round, steps: Int) -> Bool {
+  every target in @targets {
     later.targets.has(target) == not @pen.crosses(target.cells, steps)
-  })
-    and every patch in @patches {
-      later.patches.has(patch)
-        == (not @pen.crosses(patch.cells, steps) and later.ticks < patch.dries_at)
-    }
+  }
+}
+
+// A patch stays until it's touched or has dried.
+spec fn Round.has_kept_missed_patches(self, later: Round, steps: Int) -> Bool {
+  every patch in @patches {
+    later.patches.has(patch)
+      == (not @pen.crosses(patch.cells, steps) and later.ticks < patch.dries_at)
+  }
 }
 
 fn Round.move_pen(edit self) {
