@@ -16,6 +16,9 @@ pub data Pen { across: Pendulum, down: Pendulum }
 fn coordinate(offset: Offset, size: u8) -> Int { (offset + reach) * size / (2 * reach + 1) }
 
 pub fn Pen.dot(self) -> Dot {
+  // It's always on the paper, since a Dot that wasn't would panic.
+  claim never panics
+
   Dot { x: coordinate(@across.offset, grid.width), y: coordinate(@down.offset, grid.height) }
 }
 
@@ -23,6 +26,8 @@ pub fn Pen.cell(self) -> Cell { @dot().cell() }
 
 // Returns the pen as it is one step later.
 pub fn Pen.stepped(self) -> Pen {
+  claim never panics
+
   // It never jumps over a dot.
   claim (result.dot().x - @dot().x).abs() <= 1 and (result.dot().y - @dot().y).abs() <= 1
 
@@ -59,6 +64,8 @@ pub fn Pen.preview(self) -> List<Cell> {
 }
 
 pub fn Pen.apply(edit self, control: Control) {
+  claim never panics
+
   // A control changes where the pen is going, and never where it is.
   claim @dot() == (old self).dot()
 
