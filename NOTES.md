@@ -23,6 +23,7 @@
 - A wet patch appears about every 3 seconds, on blank or inked paper, and dries without a trace after 15. It never overlaps another patch.
 - A preview that a key has replaced keeps patches away until the end of the next tick. After that it's no longer the pen's path, so a patch may appear there.
 - A patch smears once, all over, and is then gone. It doesn't change the pen's course. If the ink runs out during a smear, the rest of its blank cells stay blank.
+- A round has no time limit, so pushes that hold the pen on old ink can keep it going for ever.
 - The round ends as the last drop is used, and that drop can still hit a target.
 - N goes on to the next round number, and drops a drawing that hasn't been saved. So does quitting.
 - If a drawing's file name is taken, it gets -2, -3 and so on. Each round is saved once at most, and a save that fails can be tried again.
