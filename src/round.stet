@@ -57,6 +57,9 @@ pub type Round {
 pub fn Round.new(seed: Int) -> Round {
   claim result.paper.ink == 600 and result.score == Score.new() and not result.is_over()
   claim result.targets.size == 5 and result.patches.is_empty()
+  claim every target in result.targets {
+    every cell in target.cells { not result.pen.preview().has(cell) }
+  }
 
   var rng = random.new(seed)
 
