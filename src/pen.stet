@@ -30,6 +30,7 @@ pub fn Pen.stepped(self) -> Pen {
 
   // It never jumps over a dot.
   claim (result.dot().x - @dot().x).abs() <= 1 and (result.dot().y - @dot().y).abs() <= 1
+  claim @across.has_swung_to(result.across) and @down.has_swung_to(result.down)
 
   var next = self
   next.across.step()
@@ -63,17 +64,22 @@ pub fn Pen.preview(self) -> List<Cell> {
   cells
 }
 
+// The control has reached its own pendulum, and left the other alone.
+pub spec fn Pen.was_steered_to(self, later: Pen, control: Control) -> Bool {
+  match control {
+    :push(:across, push) => @across.was_pushed_to(later.across, push) and later.down == @down
+    :push(:down, push) => @down.was_pushed_to(later.down, push) and later.across == @across
+    :slide(:across, slide) => @across.was_slid_to(later.across, slide) and later.down == @down
+    :slide(:down, slide) => @down.was_slid_to(later.down, slide) and later.across == @across
+  }
+}
+
 pub fn Pen.apply(edit self, control: Control) {
   claim never panics
 
   // A control changes where the pen is going, and never where it is.
   claim @dot() == (old self).dot()
-
-  // It leaves the other pendulum alone.
-  claim match control {
-    :push(:across, _) | :slide(:across, _) => @down == old @down
-    :push(:down, _) | :slide(:down, _) => @across == old @across
-  }
+  claim (old self).was_steered_to(self, control)
 
   match control {
     :push(:across, push) => @across.push(push)

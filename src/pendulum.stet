@@ -48,10 +48,16 @@ spec fn Pendulum.energy(self) -> Int { @offset * @offset + @momentum * @momentum
 // Returns a pendulum that has been pulled aside and is about to be let go.
 pub fn Pendulum.new(notch: Notch, offset: Offset) -> Pendulum { Pendulum { notch, offset } }
 
+// In a step the swing doesn't widen, the weight stays put, and any wait gets a step shorter.
+pub spec fn Pendulum.has_swung_to(self, later: Pendulum) -> Bool {
+  later.energy() <= @energy()
+    and later.notch == @notch
+    and later.steps_to_recover == max(@steps_to_recover - 1, 0)
+}
+
 pub fn Pendulum.step(edit self) {
   claim (@offset - old @offset).abs() <= max_stride
-  claim @energy() <= (old self).energy() and @notch == old @notch
-  claim @steps_to_recover == max(old @steps_to_recover - 1, 0)
+  claim (old self).has_swung_to(self)
 
   (@offset, @momentum) = turned(@offset, @momentum, @notch)
   if @steps_to_recover > 0 { @steps_to_recover -= 1 }
@@ -76,19 +82,23 @@ proof fn rounding_shrinks(x: Int) { claim unit * unit * (x / unit) * (x / unit) 
 // There's a short wait after each push, so that holding a key down is no substitute for timing.
 pub fn Pendulum.can_push(self) -> Bool { @steps_to_recover == 0 }
 
-// A push along with the swing widens it, as far as the reach allows. One against it narrows it.
-pub fn Pendulum.push(edit self, push: Push) {
-  claim @offset == old @offset and @notch == old @notch
-
-  // A push that's taken starts a wait of 0.3 seconds, and one during the wait changes nothing.
-  claim if old @steps_to_recover == 0 {
-    @steps_to_recover * 10 == steps_per_second * 3
+// A push during the wait changes nothing. Any other starts a wait of 0.3 seconds, leaves the
+// pendulum and its weight where they are, and never acts against the way that it was meant.
+pub spec fn Pendulum.was_pushed_to(self, later: Pendulum, push: Push) -> Bool {
+  if @steps_to_recover > 0 {
+    later == self
   } else {
-    self == old self
+    later.steps_to_recover * 10 == steps_per_second * 3
+      and later.offset == @offset
+      and later.notch == @notch
+      and if push is :forward { later.momentum >= @momentum } else { later.momentum <= @momentum }
   }
+}
 
-  // It never acts against the way that it was meant.
-  claim if push is :forward { @momentum >= old @momentum } else { @momentum <= old @momentum }
+// A push along with the swing widens it, as far as the reach allows. One against it narrows it,
+// unless the pendulum is moving so slowly that it's sent back faster than it came.
+pub fn Pendulum.push(edit self, push: Push) {
+  claim (old self).was_pushed_to(self, push)
 
   if not @can_push() { return }
   limit = (reach * reach - @offset * @offset).isqrt()
@@ -101,11 +111,15 @@ pub fn Pendulum.push(edit self, push: Push) {
   @steps_to_recover = recovery_steps
 }
 
+// Only the notch changes, so the swing and any wait after a push go on as they were.
+pub spec fn Pendulum.was_slid_to(self, later: Pendulum, slide: Slide) -> Bool {
+  later == Pendulum { ..self, notch: later.notch }
+    and Int(later.notch) == (Int(@notch) + if slide is :raise { -1 } else { 1 }).clamp(0, 4)
+}
+
 // Moves the weight one notch, unless it's at that end of the rod. The swing keeps its width.
 pub fn Pendulum.slide(edit self, slide: Slide) {
-  // Only the notch changes, so the swing and any wait after a push go on as they were.
-  claim self == Pendulum { ..old self, notch: @notch }
-  claim Int(@notch) == (Int(old @notch) + if slide is :raise { -1 } else { 1 }).clamp(0, 4)
+  claim (old self).was_slid_to(self, slide)
 
   position = match slide {
     :raise => Int(@notch) - 1

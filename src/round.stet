@@ -103,7 +103,11 @@ pub fn Round.apply(edit self, control: Control) {
   // A control draws nothing, scores nothing and leaves the pen where it is.
   claim identical(self, Round { ..old self, pen: @pen, previewed: @previewed })
   claim @pen.dot() == (old @pen).dot()
-  claim if (old self).is_over() { identical(self, old self) }
+  claim if (old self).is_over() {
+    identical(self, old self)
+  } else {
+    (old @pen).was_steered_to(@pen, control)
+  }
 
   if @is_over() { return }
   @previewed.extend(@pen.preview())
