@@ -20,12 +20,14 @@ pub fn App.new(seed: u32) -> App { App { seed, round: Round.new(seed) } }
 
 pub fn App.resume(edit self) {
   claim identical(self, App { ..old self, phase: @phase })
+  claim @phase is :playing | :over
 
   if @phase is :ready | :paused { @phase = :playing }
 }
 
 pub fn App.pause(edit self) {
   claim identical(self, App { ..old self, phase: @phase })
+  claim @phase is not :playing
 
   if @phase is :playing { @phase = :paused }
 }
@@ -33,6 +35,7 @@ pub fn App.pause(edit self) {
 // A push has to be timed, so controls do nothing while the clock is stopped.
 pub fn App.apply(edit self, control: Control) {
   claim if old @phase is :playing { Round.apply.calls.size == 1 } else { identical(self, old self) }
+  claim if old @phase is :playing { (old @round.pen).was_steered_to(@round.pen, control) }
 
   if @phase is not :playing { return }
   @round.apply(control)
@@ -43,6 +46,7 @@ pub fn App.apply(edit self, control: Control) {
 
 pub fn App.tick(edit self) {
   claim if old @phase is :playing { Round.tick.calls.size == 1 } else { identical(self, old self) }
+  claim Round.apply never called
 
   if @phase is not :playing { return }
   @round.tick()
@@ -61,8 +65,11 @@ pub fn App.save(edit self) {
       and old @saving is not :saved(_)
   }
 
-  // It says that the drawing is saved only if it is.
-  claim if @saving is :saved(_) { old @saving is :saved(_) or drawing.save returned _ }
+  // A finished drawing that hasn't been saved gets one try.
+  claim if old @phase is :over and old @saving is not :saved(_) { drawing.save.calls.size == 1 }
+
+  // It says that the drawing is saved just when it is, which also stops a second save.
+  claim (@saving is :saved(_)) == (old @saving is :saved(_) or drawing.save returned _)
 
   if @phase is not :over or @saving is :saved(_) { return }
   name = drawing.save(@round, @seed) catch e {
