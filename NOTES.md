@@ -4,12 +4,18 @@
 - "A looping drawing" is read as a picture made of loops, and not as an animation.
 - The spec doesn't say what happens if the pen stops before the ink runs out. Here that ends the round too, since a pen at rest would never use its ink.
 - The spec doesn't say whether a smear uses ink. Here it does, at the same one drop for each newly inked cell.
+- Should it count if the pen only grazes a target's corner? Here the pen's path is the dots that it draws, and a diagonal step can pass a corner with no dot on the target. The pendulums' exact curve does then cut the corner, by less than a dot. That's about 2 grazes for every 100 hits, as 5.4 seconds into round 47 with no keys. Counting them would score targets that the line isn't seen to enter, unless that cell were inked too, at the cost of a drop.
+- Should the preview stop where the round will end? Here it's always a second and a half long, so a target can turn green and the ink run out before it's reached. That happened in 63 of 500 rounds with random keys.
+- Should a patch turn red if it will dry before the pen gets there? Here it does, though faded, so a player may dodge for nothing, as 57 seconds into round 24 with no keys.
+- Is "the path already shown in the preview" just the latest one? Here a patch may appear on a preview that a key replaced two ticks ago, as about 1 in 1,000 do with random keys. The alternative is to keep each replaced preview dry for its whole second and a half.
+- Should Q or N ask before dropping a drawing that isn't saved? Here they don't. Q is next to A and W, so a slip just as the round ends loses the drawing.
+- Should a round have a time limit? Here it has none, and steady pushes kept round 2 going for two hours with 231 drops left. The score didn't run away: it was 800.
 
 ## Rules that must always hold
 1. A target counts when my pen crosses it, even between ticks, and it counts only once.
 2. Each newly inked cell costs me exactly one drop. Going over old ink is free, and I never draw with ink that I don't have.
 3. A new wet patch never appears on the path that the preview has shown me.
-4. The preview tells the truth: if I press nothing, the pen goes exactly there.
+4. The preview tells the truth: if I press nothing, the pen goes exactly there, for as long as the round lasts.
 5. The pen never jumps and never leaves the paper, whatever I press.
 6. The file that I save holds my drawing and my score, and saving never overwrites another file.
 
@@ -26,5 +32,5 @@
 - A round has no time limit, so pushes that hold the pen on old ink can keep it going for ever.
 - The round ends as the last drop is used, and that drop can still hit a target.
 - N goes on to the next round number, and drops a drawing that hasn't been saved. So does quitting.
-- If a drawing's file name is taken, it gets -2, -3 and so on. Each round is saved once at most, and a save that fails can be tried again.
-- A running round is paused if the window becomes too small for it.
+- If a drawing's file name is taken, it gets -2, -3 and so on. A round that's saved isn't saved again. A save that fails can be tried again, but only in the same folder. If a disk fails at the very end of a save, the game says "Not saved" though the file is there, and trying again makes a second copy.
+- A running round is paused if the window becomes too small for it. Ctrl-Z stops its clock, and it runs on as soon as the game is back in the foreground.
