@@ -1,15 +1,9 @@
 # Notes
 
 ## Open questions
-- "A looping drawing" is read as a picture made of loops, and not as an animation.
-- The spec doesn't say what happens if the pen stops before the ink runs out. Here that ends the round too, since a pen at rest would never use its ink.
-- The spec doesn't say whether a smear uses ink. Here it does, at the same one drop for each newly inked cell.
-- Should it count if the pen only grazes a target's corner? Here the pen's path is the dots that it draws, and a diagonal step can pass a corner with no dot on the target. The pendulums' exact curve does then cut the corner, by less than a dot. That's about 2 grazes for every 100 hits, as 5.4 seconds into round 47 with no keys. Counting them would score targets that the line isn't seen to enter, unless that cell were inked too, at the cost of a drop.
 - Should the preview stop where the round will end? Here it's always a second and a half long, so a target can turn green and the ink run out before it's reached. That happened in 63 of 500 rounds with random keys.
 - Should a patch turn red if it will dry before the pen gets there? Here it does, though faded, so a player may dodge for nothing, as 57 seconds into round 24 with no keys.
-- Is "the path already shown in the preview" just the latest one? Here a patch may appear on a preview that a key replaced two ticks ago, as about 1 in 1,000 do with random keys. The alternative is to keep each replaced preview dry for its whole second and a half.
 - Should Q or N ask before dropping a drawing that isn't saved? Here they don't. Q is next to A and W, so a slip just as the round ends loses the drawing.
-- Should a round have a time limit? Here it has none, and steady pushes kept round 2 going for two hours with 231 drops left. The score didn't run away: it was 800.
 
 ## Rules that must always hold
 1. A target counts when my pen crosses it, even between ticks, and it counts only once.
@@ -21,6 +15,8 @@
 
 ## Other rules
 - A cell is one character of the 60 by 21 paper. The pen draws finer dots inside a cell, at no further cost.
+- A looping drawing is a picture of loops, and not an animation.
+- The pen's path is the dots that it draws, so grazing the corner of a target or a patch doesn't count.
 - A weight has five notches, for swings of 5, 6, 7.5, 10 and 15 seconds. Sliding it keeps the swing's width.
 - A swing that's left alone halves in 40 seconds. The pen is at rest once both swings are under a fortieth of their reach, and a push that leaves them so ends the round at once.
 - After a push, that pendulum ignores pushes for 0.3 seconds. No push can swing it past the paper's edge.
@@ -28,8 +24,8 @@
 - There are up to five targets. Each stays until it's hit, and a new one appears only on blank, dry paper that's off the preview.
 - A wet patch appears about every 3 seconds, on blank or inked paper, and dries without a trace after 15. It never overlaps another patch.
 - A preview that a key has replaced keeps patches away until the end of the next tick. After that it's no longer the pen's path, so a patch may appear there.
-- A patch smears once, all over, and is then gone. It doesn't change the pen's course. If the ink runs out during a smear, the rest of its blank cells stay blank.
-- A round has no time limit, so pushes that hold the pen on old ink can keep it going for ever.
+- A patch smears once, all over, and is then gone. It doesn't change the pen's course. A smear uses ink, at the same one drop for each newly inked cell. If the ink runs out during a smear, the rest of its blank cells stay blank.
+- A round ends when the pen comes to rest. It has no time limit, so pushes that hold the pen on old ink can keep it going for ever.
 - The round ends as the last drop is used, and that drop can still hit a target.
 - N goes on to the next round number, and drops a drawing that hasn't been saved. So does quitting.
 - If a drawing's file name is taken, it gets -2, -3 and so on. A round that's saved isn't saved again. A save that fails can be tried again, but only in the same folder. If a disk fails at the very end of a save, the game says "Not saved" though the file is there, and trying again makes a second copy.
