@@ -10,7 +10,7 @@ import ./round { Round }
 
 with Fs, Disk = FakeDisk.new()
 
-data Glyph { char: Char, style: Style = Style {} }
+pub data Glyph { char: Char, style: Style = Style {} }
 
 // What's in the 21 rows from `top` and the `width` columns from `left`, less the blank cells.
 fn glyphs_in(frame: Frame, left: Int, top: Int, width: Int) -> Map<Cell, Glyph> {
@@ -31,7 +31,7 @@ fn glyphs_in(frame: Frame, left: Int, top: Int, width: Int) -> Map<Cell, Glyph> 
   shown
 }
 
-fn paper_shown(frame: Frame) -> Map<Cell, Glyph> { glyphs_in(frame, 1, 1, 60) }
+pub fn paper_shown(frame: Frame) -> Map<Cell, Glyph> { glyphs_in(frame, 1, 1, 60) }
 
 // The pen's cell now, and at each step of the next second and a half.
 fn coming_path(round: Round) -> Set<Cell> {
@@ -145,7 +145,7 @@ test "a larger window shows the same screen in its middle" {
   for row, line in small.lines() { expect large.lines()[3 + row] == " ".repeat(10) + line }
 }
 
-fn cells_showing(shown: Map<Cell, Glyph>, is_wanted: fn(Glyph) -> Bool) -> Set<Cell> {
+pub fn cells_showing(shown: Map<Cell, Glyph>, is_wanted: fn(Glyph) -> Bool) -> Set<Cell> {
   Set.of(shown.filter_map((cell, glyph) => if is_wanted(glyph) { cell } else { none }))
 }
 

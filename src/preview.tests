@@ -1,0 +1,78 @@
+// The preview's promises: what the dots and colors say will happen, set beside what then does.
+import system { FakeDisk }
+import extra/tui { Color }
+import ./game { Game }
+import ./grid { Cell }
+import ./screen { Glyph, cells_showing, paper_shown }
+
+with Fs, Disk = FakeDisk.new()
+
+// Plays up to this time, with → and then ↓ before the first tick and every 7 seconds after it.
+fn with_pushes(seed: u32, time: Duration) -> Game {
+  var game = Game.new(seed)
+  game.press(" ")
+  for tick in 0..time.ms() / 50 {
+    if tick % 140 == 0 { game.press("\x1b[C\x1b[B") }
+    game.app.tick()
+  }
+
+  game
+}
+
+fn Game.glyph_at(edit self, column: grid.Column, row: grid.Row) -> Glyph {
+  paper_shown(@frame()).get(Cell { column, row }) else Glyph { char: ' ' }
+}
+
+// The color of the target whose middle is here.
+fn Game.target_color(edit self, column: grid.Column, row: grid.Row) -> Color {
+  glyph = @glyph_at(column, row)
+  expect glyph.char == 'o'
+  glyph.style.color
+}
+
+fn Game.cells_with(edit self, char: Char) -> Set<Cell> {
+  cells_showing(paper_shown(@frame()), glyph => glyph.char == char)
+}
+
+// The cells that the pen would go on to after this one, if the round didn't end there.
+fn Game.cells_beyond(self, column: grid.Column, row: grid.Row) -> Set<Cell> {
+  course = @app.round.pen.preview()
+  end = course.find_last_where(cell => cell == Cell { column, row }) else panic("it's off course")
+  expect end < course.size - 1
+  Set.of(course[end + 1..])
+}
+
+test "the dots stop where the ink will run out, and a target beyond them is yellow" {
+  var game = with_pushes(55, 56.5s)
+  expect game.app.round.paper.ink == 2 and game.glyph_at(9, 10).char == '◆'
+  expect game.target_color(26, 9) == :yellow
+  expect game.glyph_at(20, 9).char == '·'
+  expect not game.cells_with('·').has_any(game.cells_beyond(20, 9))
+
+  game.wait(1.5s)
+  expect game.screen().contains(" Out of ink: 1,300 points, 8 targets, 6 smears ")
+}
+
+test "the dots stop at a patch whose smear will take the last of the ink" {
+  var game = with_pushes(203, 49.5s)
+  expect game.app.round.paper.ink == 14 and game.target_color(15, 12) == :green
+  expect game.glyph_at(21, 9).style.color == :red and game.glyph_at(26, 10).style.color == :cyan
+  expect game.cells_with('!') == Set.of([Cell { column: 21, row: 10 }])
+  expect not game.cells_with('·').has_any(game.cells_beyond(21, 10))
+
+  game.wait(1.5s)
+  expect game.screen().contains(" Out of ink: 1,000 points, 7 targets, 5 smears ")
+}
+
+test "a target that the last drop will hit is green" {
+  var game = with_pushes(42, 86s)
+  expect game.app.round.paper.ink == 4
+  expect game.target_color(33, 15) == :green and game.target_color(32, 16) == :green
+
+  var ended = copy game
+  ended.wait(1.5s)
+  expect ended.screen().contains(" Out of ink: 1,200 points, 8 targets, 8 smears ")
+  last = ended.app.round.pen.cell()
+  expect last.row == 16 and 31 <= last.column <= 33
+  expect not game.cells_with('·').has_any(game.cells_beyond(last.column, last.row))
+}
