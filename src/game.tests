@@ -2,6 +2,9 @@
 import extra/term_ui as ui
 import extra/tui { Frame }
 import ./app { App }
+import ./grid { Cell }
+import ./round { Round }
+import ./shapes { Target }
 import ./view
 
 pub data Game { app: App, session: ui.Session }
@@ -37,4 +40,26 @@ pub fn Game.finish(edit self) {
     if @app.round.ticks % 120 == 0 { @app.apply(:push(:down, :forward)) }
     @app.tick()
   }
+}
+
+// What a round really does in a second and a half with no keys. `path` starts at the pen's cell.
+pub data Outcome { path: Set<Cell>, counted: Set<Target> = Set() }
+
+// Finds out by playing a copy of the round, so it shares nothing with the preview.
+pub fn left_alone(round: Round) -> Outcome {
+  var later = copy round, outcome = Outcome { path: Set.of([round.pen.cell()]) }
+  for _ in 0..30 {
+    var pen = copy later.pen
+    targets = later.targets
+    later.tick()
+    while pen != later.pen {
+      pen = pen.stepped()
+      outcome.path.add(pen.cell())
+    }
+
+    outcome.counted.extend(targets.filter(target => not later.targets.has(target)))
+  }
+
+  expect outcome.counted.size == later.score.hits - round.score.hits
+  outcome
 }

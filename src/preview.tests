@@ -1,9 +1,10 @@
 // The preview's promises: what the dots and colors say will happen, set beside what then does.
+import random
 import system { FakeDisk }
 import extra/tui { Color }
-import ./game { Game }
+import ./game { Game, left_alone }
 import ./grid { Cell }
-import ./screen { Glyph, cells_showing, paper_shown }
+import ./screen { Glyph, cells_showing, paper_shown, steering_keys }
 
 with Fs, Disk = FakeDisk.new()
 
@@ -75,4 +76,49 @@ test "a target that the last drop will hit is green" {
   last = ended.app.round.pen.cell()
   expect last.row == 16 and 31 <= last.column <= 33
   expect not game.cells_with('·').has_any(game.cells_beyond(last.column, last.row))
+}
+
+// Holds the screen to what happens if no key is pressed from now on.
+fn Game.expect_promises_kept(edit self) {
+  shown = paper_shown(@frame())
+  outcome = left_alone(@app.round)
+  green = cells_showing(shown, glyph => glyph.style.color is :green)
+  expect green == Set.of(outcome.counted.keys().flat_map(target => target.cells))
+
+  // The dots are the pen's whole path and no more, though a green target hides those under it.
+  dots = cells_showing(shown, glyph => glyph.char is '·' | '◆' | '!')
+  expect dots == outcome.path.difference(green)
+}
+
+// Plays a round with this chance of a key before each tick, and returns it once it's over. It tries
+// the promises now and then, and at every tick from which the round's end could be in sight.
+fn play_and_hold_to_promises(seed: u32, key_chance: F64) -> Game {
+  var game = Game.new(seed), rng = random.new(seed), latest = Deque<Game>()
+  game.press(" ")
+  while game.app.phase is :playing {
+    if rng.chance(key_chance) { game.press(steering_keys[rng.below(steering_keys.size)]) }
+    if game.app.phase is not :playing { break }
+    if rng.chance(0.01) { game.expect_promises_kept() }
+    latest.push_back(game)
+    if latest.size > 32 { _ = latest.pop_front() }
+    game.app.tick()
+  }
+
+  while latest.pop_front() is some(moment) {
+    var earlier = copy moment
+    earlier.expect_promises_kept()
+  }
+
+  game
+}
+
+test "the preview keeps its promises, whatever was pressed before" (seed: u32) {
+  set_time_limit(120s)
+  _ = play_and_hold_to_promises(seed, 0.05)
+}
+
+// In each of these rounds, the pen stops just short of swinging into another cell.
+test "the preview keeps its promises as the pen comes to rest" {
+  set_time_limit(120s)
+  expect play_and_hold_to_promises(each(0, 9, 11), 0.0).app.round.ending() == :at_rest
 }

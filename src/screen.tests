@@ -3,7 +3,7 @@
 import random
 import system { FakeDisk }
 import extra/tui { Frame, Style }
-import ./game { Game }
+import ./game { Game, left_alone }
 import ./grid { Cell }
 import ./pendulum { Pendulum }
 import ./round { Round }
@@ -33,23 +33,13 @@ fn glyphs_in(frame: Frame, left: Int, top: Int, width: Int) -> Map<Cell, Glyph> 
 
 pub fn paper_shown(frame: Frame) -> Map<Cell, Glyph> { glyphs_in(frame, 1, 1, 60) }
 
-// The pen's cell now, and at each step of the next second and a half.
-fn coming_path(round: Round) -> Set<Cell> {
-  var pen = copy round.pen, path = Set.of([round.pen.cell()])
-  for _ in 0..120 {
-    pen = pen.stepped()
-    path.add(pen.cell())
-  }
-
-  path
-}
-
 // All that should be over the ink. Where two things share a cell, the later one shows.
 fn expected_over_ink(round: Round) -> Map<Cell, Glyph> {
   var expected = Map<Cell, Glyph>()
   if round.is_over() { return expected }
 
-  path = coming_path(round)
+  outcome = left_alone(round)
+  path = outcome.path
   for cell in path {
     expected[cell] = Glyph { char: '·', style: Style { bold: true } }
   }
@@ -66,7 +56,7 @@ fn expected_over_ink(round: Round) -> Map<Cell, Glyph> {
   }
 
   for target in round.targets {
-    style = if target.cells.any(cell => path.has(cell)) {
+    style = if outcome.counted.has(target) {
       Style { color: :green, bold: true, reverse: true }
     } else {
       Style { color: :yellow, bold: true }
@@ -79,9 +69,8 @@ fn expected_over_ink(round: Round) -> Map<Cell, Glyph> {
   expected
 }
 
-fn expect_paper_shows(frame: Frame, round: Round) {
+fn expect_paper_shows(frame: Frame, round: Round, over_ink: Map<Cell, Glyph>) {
   shown = paper_shown(frame)
-  over_ink = expected_over_ink(round)
   for cell, glyph in over_ink { expect (cell, shown.get(cell)) == (cell, glyph) }
   for cell, mark in round.paper.marks {
     if over_ink.has(cell) { continue }
@@ -97,7 +86,7 @@ fn expect_paper_shows(frame: Frame, round: Round) {
     == []
 }
 
-const steering_keys: List<Text> = ["\x1b[A", "\x1b[B", "\x1b[C", "\x1b[D", "a", "d", "s", "w"]
+pub const steering_keys: List<Text> = ["\x1b[A", "\x1b[B", "\x1b[C", "\x1b[D", "a", "d", "s", "w"]
 
 // Plays a round with a random key about every half second, and passes on each new screen.
 fn watch_round(seed: u32, look: fn(Frame, Round)) {
@@ -119,8 +108,9 @@ test "the paper shows the round and nothing else, after every key and tick" {
   set_time_limit(120s)
   var seen = Set<Text>()
   watch_round(each(1, 2), (frame, round) => {
-    expect_paper_shows(frame, round)
-    for _, glyph in expected_over_ink(round) { seen.add("{glyph.char} {glyph.style.color}") }
+    over_ink = expected_over_ink(round)
+    expect_paper_shows(frame, round, over_ink)
+    for _, glyph in over_ink { seen.add("{glyph.char} {glyph.style.color}") }
   })
 
   // The round has to have shown each state of a target and of a patch.
