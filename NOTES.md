@@ -1,7 +1,6 @@
 # Notes
 
 ## Open questions
-- Should the preview stop where the round will end? Here it's always a second and a half long, so a target can turn green and the ink run out before it's reached. That happened in 63 of 500 rounds with random keys.
 - Should a patch turn red if it will dry before the pen gets there? Here it does, though faded, so a player may dodge for nothing, as 57 seconds into round 24 with no keys.
 - Should Q or N ask before dropping a drawing that isn't saved? Here they don't. Q is next to A and W, so a slip just as the round ends loses the drawing.
 
@@ -9,7 +8,7 @@
 1. A target counts when my pen crosses it, even between ticks, and it counts only once.
 2. Each newly inked cell costs me exactly one drop. Going over old ink is free, and I never draw with ink that I don't have.
 3. A new wet patch never appears on the path that the preview has shown me.
-4. The preview tells the truth: if I press nothing, the pen goes exactly there, for as long as the round lasts.
+4. The preview tells the truth: if I press nothing, the pen goes exactly there, to every dot that it shows.
 5. The pen never jumps and never leaves the paper, whatever I press.
 6. The file that I save holds my drawing and my score, and saving never overwrites another file.
 
@@ -21,6 +20,7 @@
 - A swing that's left alone halves in 40 seconds. The pen is at rest once both swings are under a fortieth of their reach, and a push that leaves them so ends the round at once.
 - After a push, that pendulum ignores pushes for 0.3 seconds. No push can swing it past the paper's edge.
 - Pushes and slides do nothing before the start or during a pause.
+- The dots show the next second and a half. If the round would end sooner with no keys, at rest or out of ink, they stop in the cell where it would end. That counts the drops that smears on the way would take. New targets and patches still keep off the whole second and a half.
 - There are up to five targets. Each stays until it's hit, and a new one appears only on blank, dry paper that's off the preview.
 - A wet patch appears about every 3 seconds, on blank or inked paper, and dries without a trace after 15. It never overlaps another patch.
 - A preview that a key has replaced keeps patches away until the end of the next tick. After that it's no longer the pen's path, so a patch may appear there.

@@ -3,7 +3,7 @@ import extra/tui { Frame, Style }
 import ./drawing
 import ./grid { Cell }
 import ./paper
-import ./round { Ending, Round, ticks_per_second }
+import ./round { Ending, Forecast, Round, ticks_per_second }
 import ./shapes { Patch, Target }
 
 pub const columns = grid.columns + 2
@@ -22,10 +22,10 @@ pub fn draw(edit frame: Frame, round: Round, seed: u32) {
     return
   }
 
-  preview = round.pen.preview()
-  for cell in preview { put(edit frame, cell, "·", Style { bold: true }) }
-  for patch in round.patches { draw_patch(edit frame, patch, preview, round.ticks) }
-  for target in round.targets { draw_target(edit frame, target, preview) }
+  forecast = round.forecast()
+  for cell in forecast.path { put(edit frame, cell, "·", Style { bold: true }) }
+  for patch in round.patches { draw_patch(edit frame, patch, forecast, round.ticks) }
+  for target in round.targets { draw_target(edit frame, target, forecast) }
   put(edit frame, round.pen.cell(), "◆", Style { bold: true })
 }
 
@@ -62,25 +62,25 @@ fn draw_ink(edit frame: Frame, sheet: paper.Paper) {
   }
 }
 
-// A target lights up when the pen is on course for it.
-fn draw_target(edit frame: Frame, target: Target, preview: [Cell]) {
-  is_on_course = preview.any(cell => target.covers(cell))
+// A target lights up when it's going to count.
+fn draw_target(edit frame: Frame, target: Target, forecast: Forecast) {
+  will_count = forecast.hits.has(target)
   style = Style {
-    color: if is_on_course { :green } else { :yellow },
+    color: if will_count { :green } else { :yellow },
     bold: true,
-    reverse: is_on_course,
+    reverse: will_count,
   }
 
   put(edit frame, target.cells[0], "(o)", style)
 }
 
 // A patch turns red when the pen is on course for it, and fades in the two seconds before it dries.
-fn draw_patch(edit frame: Frame, patch: Patch, preview: [Cell], now: Size) {
-  is_on_course = preview.any(cell => patch.covers(cell))
+fn draw_patch(edit frame: Frame, patch: Patch, forecast: Forecast, now: Size) {
+  is_on_course = forecast.path.any(cell => patch.covers(cell))
   is_drying = patch.dries_at - now <= 2 * ticks_per_second
   style = Style { color: if is_on_course { :red } else { :cyan }, dim: is_drying }
   for cell in patch.cells {
-    glyph = if preview.has(cell) { "!" } else if is_drying { "~" } else { "≈" }
+    glyph = if forecast.path.has(cell) { "!" } else if is_drying { "~" } else { "≈" }
     put(edit frame, cell, glyph, style)
   }
 }

@@ -48,7 +48,8 @@ pub spec fn Pen.crosses(self, cells: [Cell], steps: Int) -> Bool {
   steps > 0 and (cells.has(@after(steps).cell()) or @crosses(cells, steps - 1))
 }
 
-// Returns the pen's cell now, and after each of the coming steps.
+// Returns the pen's cell now, and after each of the coming steps, as if the round couldn't end. New
+// targets and patches keep off all of these. The screen shows the part that's in `Round.forecast`.
 pub fn Pen.preview(self) -> List<Cell> {
   claim result.size == preview_steps + 1
   claim every steps, cell in result { cell == @after(steps).cell() }
