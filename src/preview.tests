@@ -1,7 +1,7 @@
 // The preview's promises: what the dots and colors say will happen, set beside what then does.
 import random
 import system { FakeDisk }
-import extra/tui { Color }
+import extra/tui { Color, Style }
 import ./game { Game, left_alone }
 import ./grid { Cell }
 import ./screen { Glyph, cells_showing, paper_shown, steering_keys }
@@ -17,6 +17,13 @@ fn with_pushes(seed: u32, time: Duration) -> Game {
     game.app.tick()
   }
 
+  game
+}
+
+fn with_no_keys(seed: u32, time: Duration) -> Game {
+  var game = Game.new(seed)
+  game.press(" ")
+  for _ in 0..time.ms() / 50 { game.app.tick() }
   game
 }
 
@@ -76,6 +83,30 @@ test "a target that the last drop will hit is green" {
   last = ended.app.round.pen.cell()
   expect last.row == 16 and 31 <= last.column <= 33
   expect not game.cells_with('·').has_any(game.cells_beyond(last.column, last.row))
+}
+
+test "a patch that will have dried isn't red, and the dots go over it" {
+  var game = with_no_keys(24, 57s)
+  patch = game.app.round.patches.first_where(patch => patch.covers(Cell { column: 26, row: 11 }))
+    else panic("there's no patch there")
+  crossing = Cell { column: 25, row: 10 }
+  dot = Glyph { char: '·', style: Style { bold: true } }
+  fading = Glyph { char: '~', style: Style { color: :cyan, dim: true } }
+  for cell in patch.cells {
+    expect game.glyph_at(cell.column, cell.row) == if cell == crossing { dot } else { fading }
+  }
+
+  expect game.app.round.score.smears == 7
+  game.wait(1.5s)
+  expect game.app.round.score.smears == 7
+}
+
+test "a patch is red if the pen reaches it on the last step before it dries" {
+  var game = with_no_keys(126, 38.5s)
+  expect game.glyph_at(43, 10).style == Style { color: :red, dim: true }
+  expect game.app.round.score.smears == 3
+  game.wait(1.5s)
+  expect game.app.round.score.smears == 4
 }
 
 // Holds the screen to what happens if no key is pressed from now on.
