@@ -4,7 +4,7 @@ import extra/tui { Frame }
 import ./app { App }
 import ./grid { Cell }
 import ./round { Round }
-import ./shapes { Target }
+import ./shapes { Patch, Target }
 import ./view
 
 pub data Game { app: App, session: ui.Session }
@@ -43,23 +43,25 @@ pub fn Game.finish(edit self) {
 }
 
 // What a round really does in a second and a half with no keys. `path` starts at the pen's cell.
-pub data Outcome { path: Set<Cell>, counted: Set<Target> = Set() }
+pub data Outcome { path: Set<Cell>, counted: Set<Target> = Set(), smeared: Set<Patch> = Set() }
 
 // Finds out by playing a copy of the round, so it shares nothing with the preview.
 pub fn left_alone(round: Round) -> Outcome {
   var later = copy round, outcome = Outcome { path: Set.of([round.pen.cell()]) }
   for _ in 0..30 {
     var pen = copy later.pen
-    targets = later.targets
+    (targets, patches) = (later.targets, later.patches)
     later.tick()
     while pen != later.pen {
       pen = pen.stepped()
       outcome.path.add(pen.cell())
+      outcome.smeared.extend(patches.filter(patch => patch.cells.has(pen.cell())))
     }
 
     outcome.counted.extend(targets.filter(target => not later.targets.has(target)))
   }
 
   expect outcome.counted.size == later.score.hits - round.score.hits
+  expect outcome.smeared.size == later.score.smears - round.score.smears
   outcome
 }

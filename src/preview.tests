@@ -115,21 +115,32 @@ fn Game.expect_promises_kept(edit self) {
   outcome = left_alone(@app.round)
   green = cells_showing(shown, glyph => glyph.style.color is :green)
   expect green == Set.of(outcome.counted.keys().flat_map(target => target.cells))
+  red = cells_showing(shown, glyph => glyph.style.color is :red)
+  expect red == Set.of(outcome.smeared.keys().flat_map(patch => patch.cells))
+  expect cells_showing(shown, glyph => glyph.char == '!') == red.intersection(outcome.path)
 
   // The dots are the pen's whole path and no more, though a green target hides those under it.
   dots = cells_showing(shown, glyph => glyph.char is '·' | '◆' | '!')
   expect dots == outcome.path.difference(green)
 }
 
+// Whether the pen is on course for a patch that it may or may not reach before it dries.
+fn Game.is_racing_a_patch(self) -> Bool {
+  @app.round.patches.any(patch => {
+    patch.dries_at <= @app.round.ticks + 32
+      and @app.round.pen.preview().any(cell => patch.covers(cell))
+  })
+}
+
 // Plays a round with this chance of a key before each tick, and returns it once it's over. It tries
-// the promises now and then, and at every tick from which the round's end could be in sight.
+// the promises now and then, and at every tick from which a patch's end or the round's is in sight.
 fn play_and_hold_to_promises(seed: u32, key_chance: F64) -> Game {
   var game = Game.new(seed), rng = random.new(seed), latest = Deque<Game>()
   game.press(" ")
   while game.app.phase is :playing {
     if rng.chance(key_chance) { game.press(steering_keys[rng.below(steering_keys.size)]) }
     if game.app.phase is not :playing { break }
-    if rng.chance(0.01) { game.expect_promises_kept() }
+    if rng.chance(0.01) or game.is_racing_a_patch() { game.expect_promises_kept() }
     latest.push_back(game)
     if latest.size > 32 { _ = latest.pop_front() }
     game.app.tick()

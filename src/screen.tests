@@ -45,9 +45,10 @@ fn expected_over_ink(round: Round) -> Map<Cell, Glyph> {
   }
 
   for patch in round.patches {
-    is_in_the_way = patch.cells.any(cell => path.has(cell))
+    is_in_the_way = outcome.smeared.has(patch)
     is_drying = round.ticks + 40 >= patch.dries_at
     for cell in patch.cells {
+      if path.has(cell) and not is_in_the_way { continue }
       expected[cell] = Glyph {
         char: if path.has(cell) { '!' } else if is_drying { '~' } else { '≈' },
         style: Style { color: if is_in_the_way { :red } else { :cyan }, dim: is_drying },
