@@ -1,7 +1,6 @@
 # Notes
 
 ## Open questions
-- Should a patch turn red if it will dry before the pen gets there? Here it does, though faded, so a player may dodge for nothing, as 57 seconds into round 24 with no keys.
 - Should Q or N ask before dropping a drawing that isn't saved? Here they don't. Q is next to A and W, so a slip just as the round ends loses the drawing.
 
 ## Rules that must always hold
@@ -11,6 +10,7 @@
 4. The preview tells the truth: if I press nothing, the pen goes exactly there, to every dot that it shows.
 5. The pen never jumps and never leaves the paper, whatever I press.
 6. The file that I save holds my drawing and my score, and saving never overwrites another file.
+7. If I press nothing for a second and a half, the targets that count are just the green ones, and the patches that smear are just the red ones.
 
 ## Other rules
 - A cell is one character of the 60 by 21 paper. The pen draws finer dots inside a cell, at no further cost.
@@ -23,6 +23,7 @@
 - The dots show the next second and a half. If the round would end sooner with no keys, at rest or out of ink, they stop in the cell where it would end. That counts the drops that smears on the way would take. New targets and patches still keep off the whole second and a half.
 - There are up to five targets. Each stays until it's hit, and a new one appears only on blank, dry paper that's off the preview.
 - A wet patch appears about every 3 seconds, on blank or inked paper, and dries without a trace after 15. It never overlaps another patch.
+- Only a red patch shows `!`, where the dots cross it. Where they cross a patch that will have dried, they show as `·`, and the rest of it looks like any fading patch.
 - A preview that a key has replaced keeps patches away until the end of the next tick. After that it's no longer the pen's path, so a patch may appear there.
 - A patch smears once, all over, and is then gone. It doesn't change the pen's course. A smear uses ink, at the same one drop for each newly inked cell. If the ink runs out during a smear, the rest of its blank cells stay blank.
 - A round ends when the pen comes to rest. It has no time limit, so pushes that hold the pen on old ink can keep it going for ever.

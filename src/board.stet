@@ -74,13 +74,17 @@ fn draw_target(edit frame: Frame, target: Target, forecast: Forecast) {
   put(edit frame, target.cells[0], "(o)", style)
 }
 
-// A patch turns red when the pen is on course for it, and fades in the two seconds before it dries.
+// A patch turns red when it's going to smear, and fades in the two seconds before it dries.
 fn draw_patch(edit frame: Frame, patch: Patch, forecast: Forecast, now: Size) {
-  is_on_course = forecast.path.any(cell => patch.covers(cell))
+  will_smear = forecast.smears.has(patch)
   is_drying = patch.dries_at - now <= 2 * ticks_per_second
-  style = Style { color: if is_on_course { :red } else { :cyan }, dim: is_drying }
+  style = Style { color: if will_smear { :red } else { :cyan }, dim: is_drying }
   for cell in patch.cells {
-    glyph = if forecast.path.has(cell) { "!" } else if is_drying { "~" } else { "≈" }
-    put(edit frame, cell, glyph, style)
+    // Where the pen will cross after the patch has dried, the dot is left showing.
+    if not forecast.path.has(cell) {
+      put(edit frame, cell, if is_drying { "~" } else { "≈" }, style)
+    } else if will_smear {
+      put(edit frame, cell, "!", style)
+    }
   }
 }

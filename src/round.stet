@@ -197,6 +197,7 @@ pub data Forecast {
   // The pen's cell now, and after each step that it will take before the round ends.
   path: List<Cell>,
   hits: List<Target> = [],
+  smears: List<Patch> = [],
 }
 
 // Plays a copy of the round ahead. Nothing new has to appear in the copy, since new targets and
@@ -208,6 +209,7 @@ pub fn Round.forecast(self) -> Forecast {
     cell = ahead.pen.stepped().cell()
     forecast.path.push(cell)
     forecast.hits += ahead.targets.filter(target => target.covers(cell))
+    forecast.smears += ahead.patches.filter(patch => patch.covers(cell))
     ahead.step()
     if step % steps_per_tick == 0 { ahead.pass_time() }
   }

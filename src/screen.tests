@@ -148,7 +148,7 @@ fn Glyph.is_wet(self) -> Bool { @char is '≈' | '~' | '!' }
 // This never looks at the round, so it holds the game to just what the player was shown.
 test "by the screen alone, the pen keeps to the dots, and new patches keep off them" {
   set_time_limit(120s)
-  var course = Set<Cell>(), wet = Set<Cell>(), newly_wet = 0
+  var course = Set<Cell>(), dots = Set<Cell>(), wet = Set<Cell>(), newly_wet = 0
   watch_round(each(3, 4), (frame, _) => {
     shown = paper_shown(frame)
     course_now = cells_showing(shown, glyph => glyph.is_on_course())
@@ -157,10 +157,13 @@ test "by the screen alone, the pen keeps to the dots, and new patches keep off t
       expect course.has_all(cells_showing(shown, glyph => glyph.char == '◆'))
     }
 
-    appeared = wet_now.difference(wet)
+    // A fading patch isn't new if it has only come out from under the dots.
+    uncovered = cells_showing(shown, glyph => glyph.style.dim).intersection(dots)
+    appeared = wet_now.difference(wet).difference(uncovered)
     expect not appeared.has_any(course) and not appeared.has_any(course_now)
     newly_wet += appeared.size
     (course, wet) = (course_now, wet_now)
+    dots = cells_showing(shown, glyph => glyph.char == '·')
   })
 
   expect newly_wet > 100
