@@ -1,0 +1,94 @@
+// Q and N, and the question that they ask before a drawing is lost.
+import system { FakeDisk }
+import ./game { Game }
+
+with Fs, Disk = FakeDisk.new()
+
+const quit_question = "Quit, and lose this drawing?   Y yes   any other key no"
+const new_question = "Start a new round, and lose this drawing?   Y yes   any other key no"
+
+fn Game.help_line(edit self) -> Text { @screen().lines()[23].trim() }
+
+fn running_round() -> Game {
+  var game = Game.new(7)
+  game.press(" ")
+  game.wait(500ms)
+  game
+}
+
+fn ended_round() -> Game {
+  var game = running_round()
+  while game.app.phase is :playing { game.app.tick() }
+  game
+}
+
+test "in a paused round, Q and N ask first, and only Y goes ahead" {
+  var game = running_round()
+  before = game.app.round
+  game.press("q")
+  paused = game.screen()
+  expect game.help_line().starts_with("Paused")
+  game.press("q")
+  expect not game.session.has_quit() and game.help_line() == quit_question
+  game.press("q")
+  expect game.screen() == paused
+
+  game.press("n")
+  expect game.help_line() == new_question
+  for key in [" ", "y"] {
+    game.press(key)
+    game.wait(200ms)
+    expect game.screen() == paused and not game.session.has_quit()
+  }
+
+  game.press(" ")
+  expect game.app.phase is :playing and game.app.round.pen == before.pen
+  game.press("qq")
+  game.press(each("y", "Y"))
+  expect game.session.has_quit()
+}
+
+test "once a round has ended, Q and N ask until it's saved" {
+  var game = ended_round()
+  game.press("n")
+  expect game.help_line() == new_question
+  game.press("\r")
+  expect game.help_line().starts_with("Enter save") and Fs.files.is_empty()
+  game.press("q")
+  expect game.help_line() == quit_question
+
+  game.press("x\r")
+  expect Fs.files.has("pendulums-7.txt")
+  game.press("n")
+  expect game.app.seed == 8 and game.app.phase is :ready
+  game.press("q")
+  expect game.session.has_quit()
+}
+
+test "N still asks after a save has failed" {
+  var game = ended_round()
+  Fs.free_bytes = 0
+  game.press("\rn")
+  expect game.help_line() == new_question
+  game.press("y")
+  var next = Game.new(8)
+  expect game.screen() == next.screen()
+}
+
+test "in a window that's too small, the question takes the place of the notice" {
+  var game = running_round()
+  game.session.resize((60, 20))
+  notice = game.screen()
+  game.wait(50ms)
+  expect game.app.phase is :paused and notice.contains("at least 80 by 24")
+  game.press("q")
+  expect game.screen().trim() == quit_question
+  game.press("x")
+  expect game.screen() == notice
+
+  // This one is wider than the window, so it has to wrap.
+  game.press("n")
+  expect game.screen().words().list() == new_question.words().list()
+  game.press("xqy")
+  expect game.session.has_quit()
+}
