@@ -92,3 +92,32 @@ test "in a window that's too small, the question takes the place of the notice" 
   game.press("xqy")
   expect game.session.has_quit()
 }
+
+// Tries every run of up to `depth` keys. It goes by the screen and the disk, and not by what the
+// game believes is saved or asked.
+fn explore(game: Game, depth: Int) {
+  if depth == 0 or game.session.has_quit() { return }
+  var before = copy game
+  is_asking = before.screen().contains("lose this drawing?")
+  (files, inked) = (copy Fs.files, game.app.round.paper.marks.size)
+  is_at_stake = inked > 0 and not files.has("pendulums-{game.app.seed}.txt")
+  for key in ["q", "n", "y", " ", "\r", "w", "\x1by"] {
+    var after = copy before
+    after.press(key)
+    is_gone = after.session.has_quit() or after.app.round.paper.marks.size < inked
+    if is_at_stake { expect (key, is_gone) == (key, is_asking and key == "y") }
+    explore(after, depth - 1)
+    Fs.files = files
+  }
+}
+
+type Start = running | in_a_small_window | ended | with_a_full_disk
+
+test "whatever is pressed, an unsaved drawing is lost just when Y answers the question" {
+  set_time_limit(120s)
+  start = each(Start.all)
+  var game = if start is :running | :in_a_small_window { running_round() } else { ended_round() }
+  if start is :in_a_small_window { game.session.resize((60, 20)) }
+  if start is :with_a_full_disk { Fs.free_bytes = 0 }
+  explore(game, 3)
+}

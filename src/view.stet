@@ -51,6 +51,13 @@ fn without_caps(key: Key) -> Key {
 }
 
 fn press(edit app: App, key: Key) {
+  // No key but Y loses a drawing that has been begun and isn't saved.
+  claim if old app.phase is not :ready and old app.saving is not :saved(_) and key != :char('y') {
+    ui.quit never called
+      and app.phase is not :ready
+      and identical(app.round.paper, old app.round.paper)
+  }
+
   if app.phase is :playing {
     // Q is next to the keys for the weights, so a slip of the finger only pauses.
     if key is :char(' ') | :char('q') { app.pause() }
