@@ -1,8 +1,5 @@
 # Notes
 
-## Open questions
-- Should Q or N ask before dropping a drawing that isn't saved? Here they don't. Q is next to A and W, so a slip just as the round ends loses the drawing.
-
 ## Rules that must always hold
 1. A target counts when my pen crosses it, even between ticks, and it counts only once.
 2. Each newly inked cell costs me exactly one drop. Going over old ink is free, and I never draw with ink that I don't have.
@@ -11,6 +8,7 @@
 5. The pen never jumps and never leaves the paper, whatever I press.
 6. The file that I save holds my drawing and my score, and saving never overwrites another file.
 7. If I press nothing for a second and a half, the targets that count are just the green ones, and the patches that smear are just the red ones.
+8. Q and N never lose a drawing that I've begun and haven't saved, unless I answer Y.
 
 ## Other rules
 - A cell is one character of the 60 by 21 paper. The pen draws finer dots inside a cell, at no further cost.
@@ -28,6 +26,9 @@
 - A patch smears once, all over, and is then gone. It doesn't change the pen's course. A smear uses ink, at the same one drop for each newly inked cell. If the ink runs out during a smear, the rest of its blank cells stay blank.
 - A round ends when the pen comes to rest. It has no time limit, so pushes that hold the pen on old ink can keep it going for ever.
 - The round ends as the last drop is used, and that drop can still hit a target.
-- N goes on to the next round number, and drops a drawing that hasn't been saved. So does quitting.
+- N goes on to the next round number.
+- Where the round is paused, or has ended and isn't saved (a failed save included), Q and N first ask, in place of the help line. In a window that's too small, the question takes the place of the notice about its size. Before the start, or once the drawing is saved, they act at once.
+- Y or y goes ahead, and does nothing when there's no question. Any other key only takes the question away, even Q, N, Space, Enter, Alt-Y or Ctrl-Z. Pasted text isn't an answer.
+- Ctrl-C and signals end the game at once, without asking.
 - If a drawing's file name is taken, it gets -2, -3 and so on. A round that's saved isn't saved again. A save that fails can be tried again, but only in the same folder. If a disk fails at the very end of a save, the game says "Not saved" though the file is there, and trying again makes a second copy.
 - A running round is paused if the window becomes too small for it. Ctrl-Z stops its clock, and it runs on as soon as the game is back in the foreground.

@@ -7,14 +7,24 @@ pub type Phase = ready | playing | paused | over
 
 pub type Saving = unsaved | saved(Text) | failed(Text)
 
+// The two ways to leave a round behind.
+pub type Exit = quit | next_round
+
 pub type App {
   pub readonly seed: u32,
   pub readonly round: Round,
   pub readonly phase: Phase = :ready,
   pub readonly saving: Saving = :unsaved,
+
+  // What the player is being asked to confirm, since it would lose the drawing.
+  pub question: Exit? = none,
 }
   // The drawing can be saved as soon as the round has ended, and no sooner.
   claim (@phase is :over) == @round.is_over()
+
+  // There's nothing to lose before the start, and nothing is drawn after a save.
+  claim if @phase is :ready { @round.paper.ink == 600 }
+  claim if @saving is :saved(_) { @phase is :over }
 
 pub fn App.new(seed: u32) -> App { App { seed, round: Round.new(seed) } }
 
@@ -78,6 +88,12 @@ pub fn App.save(edit self) {
   }
 
   @saving = :saved(name)
+}
+
+pub fn App.has_unsaved_drawing(self) -> Bool { @phase is not :ready and @saving is not :saved(_) }
+
+pub spec fn App.has_only_dropped_question(self, later: App) -> Bool {
+  identical(later, App { ..self, question: none })
 }
 
 pub fn App.next_round(edit self) { self = App.new(@seed +% 1) }

@@ -93,6 +93,15 @@ test "in a window that's too small, the question takes the place of the notice" 
   expect game.session.has_quit()
 }
 
+test "a key with Ctrl, Alt or Shift is an answer like any other, and Ctrl-Y isn't Y" {
+  var game = running_round()
+  game.press("q")
+  paused = game.screen()
+  game.press(each("q", "N"))
+  game.press(each("\x19", "\x1by", "\x1b[1;2A", "\x1b[Z", "\x1a", "\x1b"))
+  expect game.screen() == paused and not game.session.has_quit()
+}
+
 // Tries every run of up to `depth` keys. It goes by the screen and the disk, and not by what the
 // game believes is saved or asked.
 fn explore(game: Game, depth: Int) {

@@ -15,7 +15,7 @@ test "q quits, and the terminal is put back" {
   // If the q were lost, the program would rightly keep running.
   run_as_written()
   Stdin.after(1s, " ")
-  Stdin.after(2s, "qq")
+  Stdin.after(2s, "qqy")
   expect main() == 0 and Terminal.mode is :normal
   expect Stdout.out.contains("Two Pendulums One Pen")
 }
@@ -26,8 +26,16 @@ test "Ctrl-C isn't a success" {
   expect main() == 130
 }
 
+test "Ctrl-C doesn't wait for an answer" {
+  run_as_written()
+  Stdin.after(1s, " qq")
+  Stdin.after(2s, "\x03")
+  expect main() == 130 and Stdout.out.contains("lose this drawing?")
+}
+
 test "the terminal is put back after SIGTERM" {
   run_as_written()  // If the signal were lost, the program would rightly keep running.
+  if each(false, true) { Stdin.after(500ms, " qq") }  // It ends even while it's asking.
   Signals.after(1s, :term)
   _ = main()
   expect Terminal.mode is :normal and Signals.exit_signal == :term

@@ -1,7 +1,7 @@
 // What the screen shows, and what each key does.
 import extra/term_ui as ui
-import extra/tui { Frame, Key, Style }
-import ./app { App }
+import extra/tui { Frame, Key, Mods, Style }
+import ./app { App, Exit }
 import ./board
 import ./panel
 import ./pen { Control }
@@ -25,9 +25,8 @@ table control_for(key: Key) -> Control? {
 // This runs again after every key or timer, so the state changes only inside a handler.
 pub fn show(edit app: App) {
   ui.intercept_keys(event => {
-    :key(key, :plain) = event else return false
-    press(edit app, without_caps(key))
-    true
+    :key(key, mods) = event else return false
+    press(edit app, without_caps(key), mods)
   })
 
   ui.with_size((columns, rows) => {
@@ -40,6 +39,8 @@ pub fn show(edit app: App) {
       ui.canvas((edit frame) => {
         frame.put_frame((columns - screen_columns) / 2, (rows - screen_rows) / 2, screen(app))
       })
+    } else if app.question is some(exit) {
+      ui.text(question_about(exit))
     } else {
       ui.text("Make the window at least {screen_columns} by {screen_rows}, or press Q to quit.")
     }
@@ -50,28 +51,64 @@ fn without_caps(key: Key) -> Key {
   if key is :char(letter) { :char(letter.lower_ascii()) } else { key }
 }
 
-fn press(edit app: App, key: Key) {
-  // No key but Y loses a drawing that has been begun and isn't saved.
-  claim if old app.phase is not :ready and old app.saving is not :saved(_) and key != :char('y') {
+// Returns false to pass the key on to the library, which handles Ctrl-C, Ctrl-Z and Ctrl-L.
+fn press(edit app: App, key: Key, mods: Mods) -> Bool {
+  spec is_yes = (old app).question is not none and key == :char('y') and mods == :plain
+  spec is_at_stake = (old app).phase is not :ready and (old app).saving is not :saved(_)
+
+  // Only a Y that answers the question loses a drawing that has been begun and isn't saved.
+  claim if is_at_stake and not is_yes {
     ui.quit never called
       and app.phase is not :ready
       and identical(app.round.paper, old app.round.paper)
   }
 
+  // Any other answer only takes the question away, and Ctrl-C is always passed on.
+  claim if key == :char('c') and mods == :ctrl {
+    not result
+  } else if old app.question is not none and not is_yes {
+    result and ui.quit never called and (old app).has_only_dropped_question(app)
+  }
+
+  if key is :char('c') and mods is :ctrl { return false }
+  if app.question.take() is some(exit) {
+    if key is :char('y') and mods is :plain { leave(edit app, exit) }
+    return true
+  }
+
+  if mods is not :plain { return false }
   if app.phase is :playing {
     // Q is next to the keys for the weights, so a slip of the finger only pauses.
     if key is :char(' ') | :char('q') { app.pause() }
     if control_for(key) is some(control) { app.apply(control) }
-    return
+    return true
   }
 
   match key {
     :char(' ') => app.resume()
     :enter => app.save()
-    :char('n') => app.next_round()
-    :char('q') => ui.quit()
+    :char('n') => leave_or_ask(edit app, :next_round)
+    :char('q') => leave_or_ask(edit app, :quit)
     else => {}
   }
+
+  true
+}
+
+fn leave_or_ask(edit app: App, exit: Exit) {
+  if app.has_unsaved_drawing() { app.question = exit } else { leave(edit app, exit) }
+}
+
+fn leave(edit app: App, exit: Exit) {
+  match exit {
+    :quit => ui.quit()
+    :next_round => app.next_round()
+  }
+}
+
+table question_about(exit: Exit) -> Str {
+  :quit       => "Quit, and lose this drawing?   Y yes   any other key no"
+  :next_round => "Start a new round, and lose this drawing?   Y yes   any other key no"
 }
 
 fn screen(app: App) -> Frame {
@@ -83,6 +120,7 @@ fn screen(app: App) -> Frame {
 }
 
 fn key_help(app: App) -> Text {
+  if app.question is some(exit) { return question_about(exit) }
   match app.phase {
     :ready => "Steer ◆ through each (o), and around each ≈.   Space start   N new   Q quit"
     :playing => "Arrows push   A D S W slide the weights   Space pause"

@@ -63,7 +63,7 @@ test "a stray Q or N doesn't end a round that's being played" {
   var game = Game.new()
   game.press(" nq")
   expect game.app.seed == 1 and game.app.phase is :paused and not game.session.has_quit()
-  game.press("q")
+  game.press("qy")
   expect game.session.has_quit()
 }
 
@@ -72,7 +72,7 @@ test "a finished round shows just its drawing, and N starts another" {
   game.finish()
   game.press(" ")
   expect game.app.phase is :over and not game.screen().contains("◆")
-  game.press("n")
+  game.press("ny")
   expect game.app.phase is :ready and game.app.seed == 2 and game.app.round.paper.ink == 600
 }
 
