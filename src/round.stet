@@ -1,4 +1,6 @@
 // One round of the game, and its rules. This module knows nothing about the screen or the clock.
+part forecast
+
 import random
 import ./grid { Cell }
 import ./paper { Paper }
@@ -190,31 +192,6 @@ fn Round.renew_targets_and_patches(edit self) {
 fn Round.pass_time(edit self) {
   @ticks += 1
   @patches.retain(patch => patch.dries_at > @ticks)
-}
-
-// What the next second and a half holds, if no key is pressed.
-pub data Forecast {
-  // The pen's cell now, and after each step that it will take before the round ends.
-  path: List<Cell>,
-  hits: List<Target> = [],
-  smears: List<Patch> = [],
-}
-
-// Plays a copy of the round ahead. Nothing new has to appear in the copy, since new targets and
-// patches keep off the pen's whole second and a half, and so can't change what happens in it.
-pub fn Round.forecast(self) -> Forecast {
-  var ahead = copy self, forecast = Forecast { path: [@pen.cell()] }
-  for step in 1..pen.preview_steps + 1 {
-    if ahead.is_over() { break }
-    cell = ahead.pen.stepped().cell()
-    forecast.path.push(cell)
-    forecast.hits += ahead.targets.filter(target => target.covers(cell))
-    forecast.smears += ahead.patches.filter(patch => patch.covers(cell))
-    ahead.step()
-    if step % steps_per_tick == 0 { ahead.pass_time() }
-  }
-
-  forecast
 }
 
 // All that these steps of the pen should have done to the round.
