@@ -23,10 +23,12 @@ pub fn Round.forecast(self) -> Forecast {
   for steps in 0..pen.preview_steps {
     invariant forecast.path.size == steps + 1
     invariant @is_foreseen_by(forecast, steps)
-    invariant @goes_on_for(steps)
+
+    // The copy has the pen and the ink that these steps call for, and hasn't passed the end.
     invariant ahead.pen == @pen.after(steps)
+      and @has_spread_ink_to(ahead.paper, steps)
+      and @goes_on_for(steps)
     invariant ahead.ticks == @ticks + steps / steps_per_tick
-    invariant @has_spread_ink_to(ahead.paper, steps)
     invariant every target: Target {
       ahead.targets.has(target) == (@targets.has(target) and not @pen.crosses(target.cells, steps))
     }
