@@ -1,5 +1,8 @@
 # Notes
 
+## Open questions
+- Should Enter also save while the next sheet waits for Space? The ticket has it save "when a try has ended, or on the results", so for now it does nothing there. The earlier tries are kept, and can be saved when the next one ends.
+
 ## Rules that must always hold
 1. A target counts when my pen crosses it, even between ticks, and it counts only once.
 2. Each newly inked cell costs me exactly one drop. Going over old ink is free, and I never draw with ink that I don't have.
@@ -8,7 +11,9 @@
 5. The pen never jumps and never leaves the paper, whatever I press.
 6. The file that I save holds my drawing and my score, and saving never overwrites another file.
 7. If I press nothing for a second and a half, the targets that count are just the green ones, and the patches that smear are just the red ones.
-8. Q and N never lose a drawing that I've begun and haven't saved, unless I answer Y.
+8. No key but Ctrl-C, or a Y that answers the question, loses a drawing that I've begun and haven't saved, from this round or try or an earlier try.
+9. Until it ends, a try plays exactly as the free round of its number does with the same keys, and every rule about targets, ink, patches and the preview holds in it.
+10. I move on to a harder sheet only by clearing this one in time, and my total counts each cleared sheet exactly once.
 
 ## Other rules
 - A cell is one character of the 60 by 21 paper. The pen draws finer dots inside a cell, at no further cost.
@@ -18,16 +23,23 @@
 - A swing that's left alone halves in 40 seconds. The pen is at rest once both swings are under a fortieth of their reach, and a push that leaves them so ends the round at once.
 - After a push, that pendulum ignores pushes for 0.3 seconds. No push can swing it past the paper's edge.
 - Pushes and slides do nothing before the start or during a pause.
-- The dots show the next second and a half. If the round would end sooner with no keys, at rest or out of ink, they stop in the cell where it would end. That counts the drops that smears on the way would take. New targets and patches still keep off the whole second and a half.
+- The dots show the next second and a half. If the round would end sooner with no keys, for any reason, they stop in the cell where it would end, and nothing beyond is green or red. That counts the drops that smears on the way would take. New targets and patches still keep off the whole second and a half.
 - There are up to five targets. Each stays until it's hit, and a new one appears only on blank, dry paper that's off the preview.
 - A wet patch appears about every 3 seconds, on blank or inked paper, and dries without a trace after 15. It never overlaps another patch.
 - Only a red patch shows `!`, where the dots cross it. Where they cross a patch that will have dried, they show as `·`, and the rest of it looks like any fading patch.
 - A preview that a key has replaced keeps patches away until the end of the next tick. After that it's no longer the pen's path, so a patch may appear there.
 - A patch smears once, all over, and is then gone. It doesn't change the pen's course. A smear uses ink, at the same one drop for each newly inked cell. If the ink runs out during a smear, the rest of its blank cells stay blank.
-- A round ends when the pen comes to rest. It has no time limit, so pushes that hold the pen on old ink can keep it going for ever.
+- A round ends when the pen comes to rest. A free round has no time limit, so pushes that hold the pen on old ink can keep it going for ever.
 - The round ends as the last drop is used, and that drop can still hit a target.
-- N goes on to the next round number.
-- Where the round is paused, or has ended and isn't saved (a failed save included), Q and N first ask, in place of the help line. In a window that's too small, the question takes the place of the notice about its size. Before the start, or once the drawing is saved, they act at once.
+- Until a round or a try ends, even before its start or in a pause, the bottom border says "Swing wider: push the way the pen is going" just when no target has a cell in the rectangle of cells that the two swings span at their present widths.
+- N goes on to the next round number, or to the series numbered five higher. Series 7 plays rounds 7 to 11. All these numbers wrap to 0 after 4,294,967,295.
+- Tab switches between a free round and a series of the same number, but only before the round or the series' first try has begun. That includes one that N has just brought up.
+- Each try starts on clean paper with 600 drops, no points and no streak, and waits for Space. A pause stops its 60 seconds.
+- A try is cleared, and ends, at the very step that meets its goal, even with the last drop or on the last step. Its caption begins with the first that applies of "Cleared", "Out of ink", "The pen has stopped" and "Out of time".
+- The score, the misses and the total take in a try as soon as it ends. The sheet's number changes only when Space brings up the next one. The seconds left are rounded up.
+- Once a series is over, Space switches between the last drawing and the results, which take the paper's place.
+- When a try has ended, or on the results, Enter saves all tries so far in one file: each try's 21 rows and a line, in the order played, and then a summary. A saved series isn't saved again until another try has ended, and then it gets a new file.
+- Where the round is paused, or has ended and isn't saved (a failed save included), Q and N first ask, in place of the help line. In a window that's too small, the question takes the place of the notice about its size. Before the start, or once the drawing is saved, they act at once. In a series they ask just when some try has begun and isn't saved, even while the next sheet waits, and in a running try they act as in a running round.
 - Y or y goes ahead, and does nothing when there's no question. Any other key only takes the question away, even Q, N, Space, Enter, Alt-Y or Ctrl-Z. Pasted text isn't an answer.
 - Ctrl-C and signals end the game at once, without asking.
 - If a drawing's file name is taken, it gets -2, -3 and so on. A round that's saved isn't saved again. A save that fails can be tried again, but only in the same folder. If a disk fails at the very end of a save, the game says "Not saved" though the file is there, and trying again makes a second copy.
