@@ -17,9 +17,13 @@ pub fn draw(edit frame: Frame, round: Round, seed: u32) {
   draw_border(edit frame, seed)
   draw_ink(edit frame, round.paper)
   if round.ending() is some(ending) {
-    caption = " {headline(ending)}: {drawing.summary(round)} "
-    frame.put((columns - caption.size) / 2, rows - 1, caption, Style { bold: true, reverse: true })
+    caption = "{headline(ending)}: {drawing.summary(round)}"
+    put_caption(edit frame, caption, Style { bold: true, reverse: true })
     return
+  }
+
+  if round.needs_wider_swing() {
+    put_caption(edit frame, "Swing wider: push the way the pen is going", Style { bold: true })
   }
 
   forecast = round.forecast()
@@ -36,6 +40,12 @@ table headline(ending: Ending) -> Str {
 
 fn put(edit frame: Frame, cell: Cell, text: Str, style: Style) {
   frame.put(cell.column + 1, cell.row + 1, text, style)
+}
+
+// Writes in the middle of the bottom border.
+fn put_caption(edit frame: Frame, text: Str, style: Style) {
+  caption = " {text} "
+  frame.put((columns - caption.size) / 2, rows - 1, caption, style)
 }
 
 fn draw_border(edit frame: Frame, seed: u32) {

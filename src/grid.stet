@@ -14,6 +14,14 @@ pub type Y = Int where 0 <= it < height
 pub data Cell { column: Column, row: Row }
 pub data Dot { x: X, y: Y }
 
+// The cells from one corner to the other, both included.
+pub data Rectangle { top_left: Cell, bottom_right: Cell }
+
+pub fn Rectangle.covers(self, cell: Cell) -> Bool {
+  @top_left.column <= cell.column <= @bottom_right.column
+    and @top_left.row <= cell.row <= @bottom_right.row
+}
+
 pub fn Dot.cell(self) -> Cell {
   claim result.column * 2 <= @x < result.column * 2 + 2
   claim result.row * 4 <= @y < result.row * 4 + 4

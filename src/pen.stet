@@ -1,6 +1,6 @@
 // The pen, and the two pendulums that move it. A step is so short that the pen moves one dot at
 // most, so the dots that it visits are its whole path, with no gaps to fill in.
-import ./grid { Cell, Dot }
+import ./grid { Cell, Dot, Rectangle }
 import ./pendulum { Offset, Pendulum, Push, Slide, reach }
 
 pub const preview_steps = pendulum.steps_per_second * 3 / 2
@@ -15,14 +15,24 @@ pub data Pen { across: Pendulum, down: Pendulum }
 // Spreads a pendulum's reach evenly over the dots from 0 to `size - 1`.
 fn coordinate(offset: Offset, size: u8) -> Int { (offset + reach) * size / (2 * reach + 1) }
 
+fn dot_at(across: Offset, down: Offset) -> Dot {
+  Dot { x: coordinate(across, grid.width), y: coordinate(down, grid.height) }
+}
+
 pub fn Pen.dot(self) -> Dot {
   // It's always on the paper, since a Dot that wasn't would panic.
   claim never panics
 
-  Dot { x: coordinate(@across.offset, grid.width), y: coordinate(@down.offset, grid.height) }
+  dot_at(@across.offset, @down.offset)
 }
 
 pub fn Pen.cell(self) -> Cell { @dot().cell() }
+
+// The cells that the two swings span at their present widths.
+pub fn Pen.span(self) -> Rectangle {
+  (across, down) = (@across.swing(), @down.swing())
+  Rectangle { top_left: dot_at(-across, -down).cell(), bottom_right: dot_at(across, down).cell() }
+}
 
 // Returns the pen as it is one step later.
 pub fn Pen.stepped(self) -> Pen {

@@ -137,4 +137,4 @@ pub fn Pendulum.is_at_rest(self) -> Bool {
 }
 
 // How far from the middle it will swing, if it's left alone.
-fn Pendulum.swing(self) -> Int { (@offset * @offset + @momentum * @momentum).isqrt() }
+pub fn Pendulum.swing(self) -> Offset { (@offset * @offset + @momentum * @momentum).isqrt() }

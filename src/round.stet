@@ -92,6 +92,12 @@ pub fn Round.is_over(self) -> Bool {
   @ending() is not none
 }
 
+// Whether every target is outside the swings, so that only a push can bring one within reach.
+pub fn Round.needs_wider_swing(self) -> Bool {
+  span = @pen.span()
+  not @targets.any(target => target.cells.any(cell => span.covers(cell)))
+}
+
 // Whether the cell is in the preview, or has been at any time since the last tick.
 spec fn Round.has_shown(self, cell: Cell) -> Bool {
   @pen.preview().has(cell) or @previewed.has(cell)
