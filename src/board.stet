@@ -34,8 +34,10 @@ pub fn draw(edit frame: Frame, round: Round, seed: u32) {
 }
 
 table headline(ending: Ending) -> Str {
-  :out_of_ink => "Out of ink"
-  :at_rest    => "The pen has stopped"
+  :cleared     => "Cleared"
+  :out_of_ink  => "Out of ink"
+  :at_rest     => "The pen has stopped"
+  :out_of_time => "Out of time"
 }
 
 fn put(edit frame: Frame, cell: Cell, text: Str, style: Style) {

@@ -6,7 +6,7 @@ import ./round { Round }
 pub fn summary(round: Round) -> Text {
   score = round.score
   targets = score.hits.with_noun("target", "targets")
-  "{score.points.with_commas()} points, {targets}, {score.smears.with_noun("smear", "smears")}"
+  "{round.points().with_commas()} points, {targets}, {score.smears.with_noun("smear", "smears")}"
 }
 
 // Returns a line for each row of the paper, and then a caption.

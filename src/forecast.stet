@@ -99,9 +99,16 @@ spec fn Round.path(self, steps: Int) -> SpecSet<Cell> {
   if steps <= 0 { SpecSet<Cell>() } else { @path(steps - 1).with_key(@pen.after(steps).cell()) }
 }
 
-// Whether these steps would use the last drop, smears included, or leave the pen at rest.
+// Whether these steps would use the last drop, smears included, leave the pen at rest, or meet a
+// try's goal or its time limit.
 spec fn Round.is_over_after(self, steps: Int) -> Bool {
-  @cells_to_ink(steps).size() >= paper.full_ink or @pen.after(steps).is_at_rest()
+  @cells_to_ink(steps).size() >= paper.full_ink
+    or @pen.after(steps).is_at_rest()
+    or @is_decided_by(@hits_after(steps), @steps_taken + steps)
+}
+
+spec fn Round.hits_after(self, steps: Int) -> Int {
+  @score.hits + @targets.count(target => @pen.crosses(target.cells, steps))
 }
 
 spec fn Round.goes_on_for(self, steps: Int) -> Bool {

@@ -14,10 +14,17 @@ const steps_per_tick = pendulum.steps_per_second / ticks_per_second
 const max_targets = 5
 const ticks_between_patches = 3 * ticks_per_second
 const ticks_to_dry = 15 * ticks_per_second
+const steps_per_try = 60 * pendulum.steps_per_second
+const points_per_spare_drop = 2
 
-pub type Ending = out_of_ink | at_rest
+pub type Ending = cleared | out_of_ink | at_rest | out_of_time
+
+// How many targets have to be hit.
+pub type Goal = Int where it >= 1
 
 pub type Round {
+  // A round with a goal is a try at a sheet, and has 60 seconds. One with none is a free round.
+  pub readonly goal: Goal? = none,
   pub readonly pen: Pen,
   pub readonly paper: Paper = Paper.new(),
   pub readonly score: Score = Score.new(),
@@ -26,6 +33,9 @@ pub type Round {
   pub readonly patches: List<Patch> = [],
   pub readonly ticks: Size = 0,
   next_patch_at: Size = 0,
+
+  // A try is timed by the pen's steps, since `ticks` leaves out the tick in which a round ends.
+  pub readonly steps_taken: Size = 0,
 
   // The cells of each preview that's been replaced since the last tick. The screen may still be
   // showing one of those, so a new patch has to avoid them as well as the current one.
@@ -56,7 +66,8 @@ pub type Round {
   claim every patch in @patches { @ticks < patch.dries_at <= @ticks + 15 * ticks_per_second }
 
 // The same seed and the same controls at the same ticks give the same round.
-pub fn Round.new(seed: Int) -> Round {
+pub fn Round.new(seed: Int, goal: Goal? = none) -> Round {
+  claim result.goal == goal and result.steps_taken == 0
   claim result.paper.ink == 600 and result.score == Score.new() and not result.is_over()
   claim result.targets.size == 5 and result.patches.is_empty()
   claim every target in result.targets {
@@ -69,7 +80,7 @@ pub fn Round.new(seed: Int) -> Round {
   notches = rng.sample([Notch.upper, :middle, :lower], 2)
   across = Pendulum.new(notches[0], starting_offset(edit rng))
   down = Pendulum.new(notches[1], starting_offset(edit rng))
-  var round = Round { pen: Pen { across, down }, rng }
+  var round = Round { goal, pen: Pen { across, down }, rng }
   while round.targets.size < max_targets {
     round.offer_target(shapes.random_target(edit round.rng))
   }
@@ -83,13 +94,34 @@ fn starting_offset(edit rng: random.Rng) -> Offset {
 }
 
 pub fn Round.ending(self) -> Ending? {
-  if @paper.ink == 0 { :out_of_ink } else if @pen.is_at_rest() { :at_rest } else { none }
+  if @is_cleared() { return :cleared }
+  if @paper.ink == 0 { return :out_of_ink }
+  if @pen.is_at_rest() { return :at_rest }
+  if @goal is not none and @steps_taken >= steps_per_try { :out_of_time } else { none }
 }
 
 pub fn Round.is_over(self) -> Bool {
-  claim result == (@paper.ink == 0 or @pen.is_at_rest())
+  claim result
+    == (@paper.ink == 0 or @pen.is_at_rest() or @is_decided_by(@score.hits, @steps_taken))
 
   @ending() is not none
+}
+
+// Whether this is a try, and these hits would meet its goal or these steps use up its time.
+spec fn Round.is_decided_by(self, hits: Int, steps: Int) -> Bool {
+  @goal is some(goal) and (hits >= goal or steps >= 60 * ticks_per_second * steps_per_tick)
+}
+
+pub fn Round.is_cleared(self) -> Bool { @goal is some(goal) and @score.hits >= goal }
+
+// The points for its targets, and once it's cleared, for the ink that's left.
+pub fn Round.points(self) -> Int {
+  @score.points + if @is_cleared() { points_per_spare_drop * @paper.ink } else { 0 }
+}
+
+// What's left of a try's time, rounded up.
+pub fn Round.seconds_left(self) -> Int {
+  (steps_per_try - @steps_taken).ceil_div(pendulum.steps_per_second)
 }
 
 // Whether every target is outside the swings, so that only a push can bring one within reach.
@@ -213,9 +245,11 @@ spec fn Round.has_advanced_to(self, later: Round, steps: Int) -> Bool {
 // The pen has taken the steps that the preview showed, and inked the cell at each of them. It
 // hasn't gone on after coming to rest.
 spec fn Round.has_moved_to(self, later: Round, steps: Int) -> Bool {
-  later.pen == @pen.after(steps) and every step in 1..=steps {
-    later.paper.is_inked(@pen.after(step).cell()) and not @pen.after(step - 1).is_at_rest()
-  }
+  later.pen == @pen.after(steps)
+    and later.steps_taken == @steps_taken + steps
+    and every step in 1..=steps {
+      later.paper.is_inked(@pen.after(step).cell()) and not @pen.after(step - 1).is_at_rest()
+    }
 }
 
 // All the old ink is still there, and new ink is only on the pen's path or a patch that it touched.
@@ -317,7 +351,7 @@ proof fn filter_again<T: Exact>(
 // Moves the pen by a dot at most, and deals with whatever it lands on.
 fn Round.step(edit self) {
   proved require @paper.ink > 0
-  claim @pen == (old @pen).stepped()
+  claim @pen == (old @pen).stepped() and @steps_taken == old @steps_taken + 1
   claim @paper.is_inked(@pen.cell())
   claim every cell: Cell {
     if (old @paper).is_inked(cell) { @paper.is_inked(cell) }
@@ -344,6 +378,7 @@ fn Round.step(edit self) {
   }
 
   @pen = @pen.stepped()
+  @steps_taken += 1
   cell = @pen.cell()
   @paper.draw(@pen.dot())
   for _ in 0..@targets.count(target => target.covers(cell)) { @score.add_hit() }

@@ -211,3 +211,64 @@ test "a target that's hit is soon replaced" {
   for _ in 0..ticks_per_second { round.tick() }
   expect round.targets.size == 5
 }
+
+test "until it ends, a try plays just as the free round does" (seed: Int) {
+  set_time_limit(120s)
+  var rng = random.new(seed)
+  goal = rng.between(1, 14)
+  var free = Round.new(seed), timed = Round.new(seed, goal)
+  while not timed.is_over() {
+    expect (timed.pen, timed.paper, timed.score) == (free.pen, free.paper, free.score)
+    expect timed.targets == free.targets and timed.patches == free.patches
+    expect free.score.hits < goal and free.ticks < 1200
+    if rng.chance(0.1) {
+      control = random_control(edit rng)
+      free.apply(control)
+      timed.apply(control)
+    } else {
+      free.tick()
+      timed.tick()
+    }
+  }
+
+  // The free round says how the try should have ended.
+  if free.score.hits >= goal {
+    expect timed.ending() == :cleared and timed.score.hits == goal
+    expect timed.points() == timed.score.points + 2 * timed.paper.ink
+  } else {
+    expect (timed.pen, timed.paper, timed.score) == (free.pen, free.paper, free.score)
+    expect timed.points() == free.score.points
+    expect timed.ending() == (free.ending() else :out_of_time)
+    expect free.is_over() or free.ticks == 1200
+  }
+}
+
+test "a try ends at the very step that meets its goal, in the middle of a tick" {
+  column = each(20..30)
+  var round = Round { ..level_round(), goal: 1 }
+  round.place_target(column, 10)
+  var expected = copy round.pen
+  while expected.cell().column < column - 1 { expected = expected.stepped() }
+  round.finish()
+  expect round.ending() == :cleared and round.pen == expected
+}
+
+test "the first ending that applies is the one that counts" {
+  var round = Round { ..level_round(), goal: 1, steps_taken: 4800 }
+  expect round.ending() == :out_of_time
+  round.pen.across = Pendulum.new(:top, 0)
+  expect round.ending() == :at_rest
+  for cell in 0..600 {
+    round.paper.draw(grid.Dot { x: cell % 60 * 2, y: cell / 60 * 4 })
+  }
+
+  expect round.ending() == :out_of_ink
+  round.score.add_hit()
+  round.targets_placed += 1
+  expect round.ending() == :cleared
+}
+
+test "the seconds left are rounded up" {
+  (steps_taken, seconds) = each((0, 60), (79, 60), (80, 59), (4720, 1), (4799, 1), (4800, 0))
+  expect Round { ..level_round(), goal: 1, steps_taken }.seconds_left() == seconds
+}
