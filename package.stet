@@ -6,4 +6,5 @@ limits src/main.stet
 
   // App.save has the rules on when a drawing may be saved.
   only src/app may use src/drawing.save
+  only src/app may use src/drawing.save_series
   only src/drawing may use files

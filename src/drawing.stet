@@ -1,7 +1,8 @@
-// A finished round as text, and saving that to a file.
+// A finished round or a series' tries as text, and saving that to a file.
 import io
 import ./grid { Cell }
 import ./round { Round }
+import ./series { Series, Try, sheets }
 
 pub fn summary(round: Round) -> Text {
   score = round.score
@@ -9,8 +10,13 @@ pub fn summary(round: Round) -> Text {
   "{round.points().with_commas()} points, {targets}, {score.smears.with_noun("smear", "smears")}"
 }
 
-// Returns a line for each row of the paper, and then a caption.
-pub fn as_text(round: Round, seed: u32) -> Text {
+pub fn try_summary(played: Try) -> Text {
+  outcome = if played.round.is_cleared() { "cleared" } else { "missed" }
+  "Sheet {played.sheet}, {outcome}: {summary(played.round)}"
+}
+
+// Returns a line for each row of the paper.
+fn picture(round: Round) -> Text {
   var text = ""
   for row in 0..grid.rows {
     var line = ""
@@ -21,18 +27,39 @@ pub fn as_text(round: Round, seed: u32) -> Text {
     text.add("{line.trim_end()}\n")
   }
 
-  text + "Two Pendulums One Pen, round {seed}: {summary(round)}\n"
+  text
 }
 
-// Saves the drawing in the working folder under the first name that's free, and returns that name.
+pub fn as_text(round: Round, seed: u32) -> Text {
+  picture(round) + "Two Pendulums One Pen, round {seed}: {summary(round)}\n"
+}
+
+pub fn series_as_text(series: Series, seed: u32) -> Text {
+  var text = ""
+  for played in series.tries { text.add("{picture(played.round)}{try_summary(played)}\n") }
+  standing = "{series.total().with_commas()} points, {series.sheets_cleared()} of {sheets} sheets"
+  text + "Two Pendulums One Pen, series {seed}: {standing}\n"
+}
+
 pub fn save(round: Round, seed: u32) -> Text {
   claim before io.save_new(_, contents) { contents == as_text(round, seed).bytes }
   claim if succeeds { io.save_new returned _ }
 
-  text = as_text(round, seed)
+  save_as("pendulums-{seed}", as_text(round, seed))
+}
+
+pub fn save_series(series: Series, seed: u32) -> Text {
+  claim before io.save_new(_, contents) { contents == series_as_text(series, seed).bytes }
+  claim if succeeds { io.save_new returned _ }
+
+  save_as("pendulums-series-{seed}", series_as_text(series, seed))
+}
+
+// Saves the text in the working folder under the first name that's free, and returns that name.
+fn save_as(stem: Str, text: Str) -> Text {
   var attempt = 1
   loop {
-    name = if attempt == 1 { "pendulums-{seed}.txt" } else { "pendulums-{seed}-{attempt}.txt" }
+    name = if attempt == 1 { "{stem}.txt" } else { "{stem}-{attempt}.txt" }
     io.save_new("./{name}", text) catch io.Error { reason: :exists, .. } {
       attempt += 1
       continue

@@ -29,3 +29,30 @@ test "whatever the disk does, an earlier file is kept, and a saved drawing is wh
   if name is some(saved) { expect Fs.files.get(saved) == as_text(round, 1).bytes }
   if Fs.files.get("pendulums-1-2.txt") is some(bytes) { expect bytes == as_text(round, 1).bytes }
 }
+
+test "a series' file has each try's drawing and line, in the order played, and then a summary" {
+  var played = Series.new()
+  while not played.is_over() {
+    var round = played.next_try(6)
+    while not round.is_over() { round.tick() }
+    played.record(round)
+  }
+
+  expect save_series(played, 6) == "pendulums-series-6.txt"
+  text = io.read_text("pendulums-series-6.txt")
+  lines = text.lines()
+  expect lines.size == 111 and text.ends_with("\n")
+  expect [22, 44, 66, 88, 110, 111].map(number => lines[number - 1]) == [
+    "Sheet 1, cleared: 1,174 points, 4 targets, 4 smears",
+    "Sheet 2, cleared: 1,592 points, 6 targets, 4 smears",
+    "Sheet 3, missed: 200 points, 2 targets, 6 smears",
+    "Sheet 3, missed: 200 points, 2 targets, 6 smears",
+    "Sheet 3, missed: 200 points, 2 targets, 6 smears",
+    "Two Pendulums One Pen, series 6: 2,766 points, 2 of 5 sheets",
+  ]
+
+  for at, each_try in played.tries {
+    alone = as_text(each_try.round, 6)
+    expect lines[at * 22..at * 22 + 21] == alone.lines()[..21]
+  }
+}
