@@ -1,17 +1,20 @@
-// A sitting at the game: the current round, and whether it's running.
+// A sitting at the game: the current round, whether it's running, and any series that it's in.
 import ./drawing
 import ./pen { Control }
 import ./round { Round }
+import ./series { Series }
 
 pub type Phase = ready | playing | paused | over
 
 pub type Saving = unsaved | saved(Text) | failed(Text)
 
-// The two ways to leave a round behind.
-pub type Exit = quit | next_round
+// The two ways to leave a free round or a series behind.
+pub type Exit = quit | start_another
 
 pub type App {
+  // The number of the series if there is one, and otherwise of the free round.
   pub readonly seed: u32,
+  pub readonly series: Series? = none,
   pub readonly round: Round,
   pub readonly phase: Phase = :ready,
   pub readonly saving: Saving = :unsaved,
@@ -22,16 +25,28 @@ pub type App {
   // The drawing can be saved as soon as the round has ended, and no sooner.
   claim (@phase is :over) == @round.is_over()
 
-  // There's nothing to lose before the start, and nothing is drawn after a save.
+  // There's nothing to lose before the start, and nothing is drawn while it counts as saved.
   claim if @phase is :ready { @round.paper.ink == 600 }
-  claim if @saving is :saved(_) { @phase is :over }
+  claim if @saving is :saved(_) {
+    @phase is :over or (@phase is :ready and @series is not none)
+  }
 
-pub fn App.new(seed: u32) -> App { App { seed, round: Round.new(seed) } }
+  // A series goes on for as long as it has a try to play.
+  claim if @series is some(played) and @phase is not :over { not played.is_over() }
+
+pub fn App.new(seed: u32, is_series: Bool = false) -> App {
+  if not is_series { return App { seed, round: Round.new(seed) } }
+  fresh = Series.new()
+  App { seed, round: fresh.next_try(seed), series: fresh }
+}
 
 pub fn App.resume(edit self) {
-  claim identical(self, App { ..old self, phase: @phase })
+  claim identical(self, App { ..old self, phase: @phase, saving: @saving })
+  claim @saving == if old @phase is :ready { Saving.unsaved } else { old @saving }
   claim @phase is :playing | :over
 
+  // An earlier save can't hold the try that begins now.
+  if @phase is :ready { @saving = :unsaved }
   if @phase is :ready | :paused { @phase = :playing }
 }
 
@@ -51,7 +66,7 @@ pub fn App.apply(edit self, control: Control) {
   @round.apply(control)
 
   // A push against the swing can stop the pen dead.
-  if @round.is_over() { @phase = :over }
+  if @round.is_over() { @end_round() }
 }
 
 pub fn App.tick(edit self) {
@@ -60,7 +75,21 @@ pub fn App.tick(edit self) {
 
   if @phase is not :playing { return }
   @round.tick()
-  if @round.is_over() { @phase = :over }
+  if @round.is_over() { @end_round() }
+}
+
+inline fn App.end_round(edit self) {
+  @phase = :over
+  if edit @series is some(played) { played.record(@round) }
+}
+
+// After a try, brings up the next sheet, or the same one afresh.
+pub fn App.go_on(edit self) {
+  if @phase is not :over { return }
+  played = @series else return
+  if played.is_over() { return }
+  @round = played.next_try(@seed)
+  @phase = :ready
 }
 
 // A finished drawing is saved once, however often the key is pressed. A failed save can be retried.
@@ -70,19 +99,35 @@ pub fn App.save(edit self) {
   // It saves this round, and only if that has ended and hasn't been saved.
   claim before drawing.save(saved_round, seed) {
     identical(saved_round, old @round)
+      and old @series is none
+      and seed == old @seed
+      and old @phase is :over
+      and old @saving is not :saved(_)
+  }
+
+  // In a series it saves all the tries so far, on the same terms.
+  claim before drawing.save_series(saved_series, seed) {
+    old @series is some(played)
+      and identical(saved_series, played)
       and seed == old @seed
       and old @phase is :over
       and old @saving is not :saved(_)
   }
 
   // A finished drawing that hasn't been saved gets one try.
-  claim if old @phase is :over and old @saving is not :saved(_) { drawing.save.calls.size == 1 }
+  claim if old @phase is :over and old @saving is not :saved(_) {
+    drawing.save.calls.size + drawing.save_series.calls.size == 1
+  }
 
   // It says that the drawing is saved just when it is, which also stops a second save.
-  claim (@saving is :saved(_)) == (old @saving is :saved(_) or drawing.save returned _)
+  claim (@saving is :saved(_))
+    == (old @saving is :saved(_) or drawing.save returned _ or drawing.save_series returned _)
 
   if @phase is not :over or @saving is :saved(_) { return }
-  name = drawing.save(@round, @seed) catch e {
+  name = match @series {
+    some(played) => drawing.save_series(played, @seed)
+    none => drawing.save(@round, @seed)
+  } catch e {
     @saving = :failed("{e.reason}")
     return
   }
@@ -90,10 +135,27 @@ pub fn App.save(edit self) {
   @saving = :saved(name)
 }
 
-pub fn App.has_unsaved_drawing(self) -> Bool { @phase is not :ready and @saving is not :saved(_) }
+// Whether the free round has begun, or any try of the series.
+pub fn App.has_begun(self) -> Bool {
+  @phase is not :ready or (@series is some(played) and not played.tries.is_empty())
+}
+
+pub fn App.has_unsaved_drawing(self) -> Bool { @has_begun() and @saving is not :saved(_) }
 
 pub spec fn App.has_only_dropped_question(self, later: App) -> Bool {
   identical(later, App { ..self, question: none })
 }
 
-pub fn App.next_round(edit self) { self = App.new(@seed +% 1) }
+// The next series starts at the first round that this one doesn't play.
+pub fn App.start_another(edit self) {
+  self = if @series is none {
+    App.new(@seed +% 1)
+  } else {
+    App.new(@seed +% series.sheets, is_series: true)
+  }
+}
+
+// Swaps a free round for the series of the same number, or back, unless it has begun.
+pub fn App.switch_mode(edit self) {
+  if not @has_begun() { self = App.new(@seed, is_series: @series is none) }
+}

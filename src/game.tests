@@ -13,11 +13,17 @@ pub fn Game.new(seed: u32 = 1) -> Game {
   Game { app: App.new(seed), session: ui.Session.new((80, 24)) }
 }
 
+pub fn Game.series(seed: u32) -> Game {
+  Game { app: App.new(seed, is_series: true), session: ui.Session.new((80, 24)) }
+}
+
 pub fn Game.frame(edit self) -> Frame {
   @session.render((edit provider) => with ui.View = edit provider { view.show(edit @app) })
 }
 
 pub fn Game.screen(edit self) -> Text { @frame().text() }
+
+pub fn Game.help_line(edit self) -> Text { @screen().lines()[23].trim() }
 
 pub fn Game.press(edit self, keys: Str) {
   @session.send_keys(keys)
@@ -29,6 +35,13 @@ pub fn Game.wait(edit self, time: Duration) {
     @session.advance(50ms)
     _ = @frame()
   }
+}
+
+// Starts the round or the try that's waiting, and lets it run to its end.
+pub fn Game.play_with_no_keys(edit self) {
+  expect @app.phase is :ready
+  @press(" ")
+  while @app.phase is :playing { @app.tick() }
 }
 
 // Plays round 1 until the ink runs out. The pushes keep the pen from coming to rest first. In some

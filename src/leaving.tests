@@ -7,8 +7,6 @@ with Fs, Disk = FakeDisk.new()
 const quit_question = "Quit, and lose this drawing?   Y yes   any other key no"
 const new_question = "Start a new round, and lose this drawing?   Y yes   any other key no"
 
-fn Game.help_line(edit self) -> Text { @screen().lines()[23].trim() }
-
 fn running_round() -> Game {
   var game = Game.new(7)
   game.press(" ")

@@ -1,4 +1,4 @@
-// pendulums [--seed N]
+// pendulums [--series] [--seed N]
 //
 // Runs the game on the terminal until the player quits.
 import cli
@@ -11,7 +11,8 @@ import ./view
 
 // Nudge two pendulums to send a pen through the targets before its ink runs out.
 data Options {
-  seed: u32?,  // play the round with this number
+  series: Bool,  // play a series of five sheets, in place of a free round
+  seed: u32?,    // play the round or the series with this number
 }
 
 Options is cli.Cli {}
@@ -39,7 +40,7 @@ fn run_on_screen(edit app: App) -> ui.Ending {
 
 fn main() -> u8 {
   options = cli.read<Options>("pendulums") catch e { return cli.report(e) }
-  var app = App.new(options.seed else u32(Random.below(100_000)))
+  var app = App.new(options.seed else u32(Random.below(100_000)), options.series)
   ending = run_on_screen(edit app) catch e {
     return io.report(1, "pendulums: can't use the terminal: {e}")
   }

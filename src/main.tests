@@ -57,3 +57,16 @@ test "--seed chooses the round, which can be played to its end and saved" {
   saved = Fs.files.get("pendulums-1.txt") else panic("nothing was saved")
   expect saved.ends_with("round 1: 400 points, 3 targets, 9 smears\n")
 }
+
+test "--series starts a series, numbered by --seed or at random" {
+  set_time_limit(120s)
+  run_as_written()
+  is_seeded = each(true, false)
+  Env.arguments = if is_seeded { ["--series", "--seed", "6"] } else { ["--series"] }
+  Stdin.after(1s, " ")
+  Stdin.after(70s, "\r")
+  Stdin.after(71s, "q")
+  expect main() == 0 and Fs.files.size == 1
+  expect Fs.files.keys()[0].starts_with("pendulums-series-")
+  if is_seeded { expect Fs.files.has("pendulums-series-6.txt") }
+}

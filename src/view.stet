@@ -3,6 +3,7 @@ import extra/term_ui as ui
 import extra/tui { Frame, Key, Mods, Style }
 import ./app { App, Exit }
 import ./board
+import ./help
 import ./panel
 import ./pen { Control }
 import ./round
@@ -40,7 +41,7 @@ pub fn show(edit app: App) {
         frame.put_frame((columns - screen_columns) / 2, (rows - screen_rows) / 2, screen(app))
       })
     } else if app.question is some(exit) {
-      ui.text(question_about(exit))
+      ui.text(help.question(app, exit))
     } else {
       ui.text("Make the window at least {screen_columns} by {screen_rows}, or press Q to quit.")
     }
@@ -85,9 +86,10 @@ fn press(edit app: App, key: Key, mods: Mods) -> Bool {
   }
 
   match key {
-    :char(' ') => app.resume()
+    :char(' ') => if app.phase is :over { app.go_on() } else { app.resume() }
+    :tab => app.switch_mode()
     :enter => app.save()
-    :char('n') => leave_or_ask(edit app, :next_round)
+    :char('n') => leave_or_ask(edit app, :start_another)
     :char('q') => leave_or_ask(edit app, :quit)
     else => {}
   }
@@ -102,33 +104,14 @@ fn leave_or_ask(edit app: App, exit: Exit) {
 fn leave(edit app: App, exit: Exit) {
   match exit {
     :quit => ui.quit()
-    :next_round => app.next_round()
+    :start_another => app.start_another()
   }
-}
-
-table question_about(exit: Exit) -> Str {
-  :quit       => "Quit, and lose this drawing?   Y yes   any other key no"
-  :next_round => "Start a new round, and lose this drawing?   Y yes   any other key no"
 }
 
 fn screen(app: App) -> Frame {
   var frame = Frame.new((screen_columns, screen_rows))
   board.draw(edit frame, app.round, app.seed)
   frame.put_frame(board.columns + 1, 0, panel.draw(app.round))
-  frame.put(1, screen_rows - 1, key_help(app), Style {})
+  frame.put(1, screen_rows - 1, help.line(app, screen_columns - 1), Style {})
   frame
-}
-
-fn key_help(app: App) -> Text {
-  if app.question is some(exit) { return question_about(exit) }
-  match app.phase {
-    :ready => "Steer ◆ through each (o), and around each ≈.   Space start   N new   Q quit"
-    :playing => "Arrows push   A D S W slide the weights   Space pause"
-    :paused => "Paused   Space resume   N new round   Q quit"
-    :over => match app.saving {
-      :unsaved => "Enter save the drawing   N new round   Q quit"
-      :saved(name) => "Saved as {name}   N new round   Q quit"
-      :failed(reason) => "Not saved: {reason}   Enter retry   N new round   Q quit"
-    }
-  }
 }

@@ -1,0 +1,90 @@
+// Series, played by the keys and judged by the screen and the disk.
+import io
+import system { FakeDisk }
+import ./game { Game }
+
+with Fs, Disk = FakeDisk.new()
+
+fn Game.expect_same_screen(edit self, take other: Game) { expect @screen() == other.screen() }
+
+test "Tab switches between a free round and a series, until either has begun" {
+  var game = Game.new(6)
+  expect game.help_line().ends_with("Space start   Tab series   N new   Q quit")
+  game.press("\t")
+  game.expect_same_screen(Game.series(6))
+  expect game.help_line().ends_with("Space start   Tab free round   N new   Q quit")
+  game.press("\t")
+  game.expect_same_screen(Game.new(6))
+
+  game.press(each(" ", "  ", "\t ", "\t  "))
+  begun = game.screen()
+  game.press("\t")
+  expect game.screen() == begun
+}
+
+test "a series is saved once after each try, and N asks while a sheet waits" {
+  var game = Game.new(6)
+  game.press("\t\t\t")
+  game.play_with_no_keys()
+  expect game.screen().contains(" Cleared: 1,174 points, 4 targets, 4 smears ")
+  expect game.help_line() == "Space next sheet   Enter save the drawings   N new   Q quit"
+  game.press("\r\r")
+  expect game.help_line() == "Saved as pendulums-series-6.txt   Space next sheet   N new   Q quit"
+  first = io.read_text("pendulums-series-6.txt")
+  expect first.lines().size == 23 and first.ends_with("series 6: 1,174 points, 1 of 5 sheets\n")
+  expect Fs.files.size == 1
+
+  game.press(" ")
+  waiting = game.screen()
+  game.press("\t")
+  game.wait(200ms)
+  expect game.screen() == waiting and game.help_line().ends_with("Space start   N new   Q quit")
+  var quitting = copy game
+  quitting.press("q")
+  expect quitting.session.has_quit()
+
+  game.play_with_no_keys()
+  var saving = copy game
+  saving.press("\r")
+  second = io.read_text("pendulums-series-6-2.txt")
+  expect second.lines().size == 45 and second.lines()[..22] == first.lines()[..22]
+
+  game.press(" \rn")
+  expect game.help_line()
+    == "Start a new series, and lose these drawings?   Y yes   any other key no"
+  game.press("y")
+  game.expect_same_screen(Game.series(11))
+  expect Fs.files.size == 2
+}
+
+test "after a miss, Space brings up the same sheet afresh" {
+  var game = Game.series(8)
+  fresh = game.app.round
+  game.play_with_no_keys()
+  expect game.screen().contains(" Out of time: 200 points, 2 targets, 6 smears ")
+  expect game.help_line().starts_with("Space try again")
+  game.press(" ")
+  again = game.app.round
+  expect game.app.phase is :ready and again.goal == 4 and again.targets == fresh.targets
+  expect (again.pen, again.paper, again.score) == (fresh.pen, fresh.paper, fresh.score)
+}
+
+test "a save that fails can be tried again, and until then Q asks" {
+  var game = Game.series(6)
+  game.play_with_no_keys()
+  Fs.free_bytes = 0
+  game.press("\r")
+  expect game.help_line()
+    == "Not saved: the disk is full   Enter retry   Space next sheet   N new   Q quit"
+  game.press("q")
+  expect game.help_line() == "Quit, and lose these drawings?   Y yes   any other key no"
+  Fs.free_bytes = 1_000_000
+  game.press("x\r")
+  expect game.help_line().starts_with("Saved as pendulums-series-6.txt")
+}
+
+test "before a series has begun, N goes on by five at once, and wraps" {
+  var game = Game.series(4_294_967_293)
+  game.press("n")
+  game.expect_same_screen(Game.series(2))
+}
