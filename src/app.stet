@@ -2,7 +2,7 @@
 import ./drawing
 import ./pen { Control }
 import ./round { Round }
-import ./series { Series }
+import ./series { Series, Sheet }
 
 pub type Phase = ready | playing | paused | over
 
@@ -133,6 +133,12 @@ pub fn App.save(edit self) {
   }
 
   @saving = :saved(name)
+}
+
+// The sheet that's on the paper, or none in a free round.
+pub fn App.sheet(self) -> Sheet? {
+  played = try @series
+  if @phase is :over { played.tries.last()?.sheet } else { played.next_sheet() }
 }
 
 // Whether the free round has begun, or any try of the series.

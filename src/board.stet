@@ -13,8 +13,8 @@ pub const rows = grid.rows + 2
 // they show on both light and dark terminals.
 const ink_colors: [u8] = [99, 135, 171, 170, 169, 168, 167, 173, 137, 101, 65, 66]
 
-pub fn draw(edit frame: Frame, round: Round, seed: u32) {
-  draw_border(edit frame, seed)
+pub fn draw(edit frame: Frame, round: Round, label: Str) {
+  draw_border(edit frame, label)
   draw_ink(edit frame, round.paper)
   if round.ending() is some(ending) {
     caption = "{headline(ending)}: {drawing.summary(round)}"
@@ -50,7 +50,7 @@ fn put_caption(edit frame: Frame, text: Str, style: Style) {
   frame.put((columns - caption.size) / 2, rows - 1, caption, style)
 }
 
-fn draw_border(edit frame: Frame, seed: u32) {
+fn draw_border(edit frame: Frame, label: Str) {
   style = Style { dim: true }
   edge = "─".repeat(grid.columns)
   frame.put(0, 0, "╭{edge}╮", style)
@@ -61,8 +61,7 @@ fn draw_border(edit frame: Frame, seed: u32) {
   }
 
   frame.put(2, 0, " Two Pendulums One Pen ", Style { bold: true })
-  number = " round {seed} "
-  frame.put(columns - 2 - number.size, 0, number, style)
+  frame.put(columns - 4 - label.size, 0, " {label} ", style)
 }
 
 fn draw_ink(edit frame: Frame, sheet: paper.Paper) {

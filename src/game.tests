@@ -44,6 +44,24 @@ pub fn Game.play_with_no_keys(edit self) {
   while @app.phase is :playing { @app.tick() }
 }
 
+// Starts it, and plays for this long at most, with → and then ↓ before the first tick and every 7
+// seconds after it.
+pub fn Game.play_with_pushes(edit self, time: Duration) {
+  @press(" ")
+  for tick in 0..time.ms() / 50 {
+    if tick % 140 == 0 { @press("\x1b[C\x1b[B") }
+    @app.tick()
+  }
+}
+
+// The four lines of the panel that say how a series stands, with single spaces.
+pub fn Game.standing(edit self) -> Text {
+  @screen()
+    .lines()[3..7]
+    .map(line => line.split_text("│").list()[2].words().list().join(" "))
+    .join(", ")
+}
+
 // Plays round 1 until the ink runs out. The pushes keep the pen from coming to rest first. In some
 // other rounds they would hold it on a loop of old ink for ever.
 pub fn Game.finish(edit self) {

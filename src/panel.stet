@@ -1,9 +1,11 @@
-// Draws the column beside the paper: the score, the ink and the two pendulums.
+// Draws the column beside the paper: the score, the ink, how any series stands, and the two
+// pendulums.
 import extra/tui { Frame, Style }
 import ./grid { Cell, Dot }
 import ./paper { full_ink }
 import ./pendulum { Pendulum, reach }
 import ./round { Round }
+import ./series { Series, max_misses }
 
 pub const columns = 17
 
@@ -17,14 +19,16 @@ const rod_swing = 12
 
 data Labels { title: Str, backward: Str, forward: Str, weight_keys: Str }
 
-pub fn draw(round: Round) -> Frame {
+pub fn draw(round: Round, series: Series?) -> Frame {
   var frame = Frame.new((columns, grid.rows + 2))
-  put_pair(edit frame, 0, "Score", round.score.points.with_commas())
+  put_pair(edit frame, 0, "Score", round.points().with_commas())
   if not round.is_over() {
     put_pair(edit frame, 1, "Next target", "+{round.score.next_target_worth()}")
   }
 
   draw_ink(edit frame, 2, round.paper.ink)
+  if series is some(played) { draw_standing(edit frame, 3, round, played) }
+
   across = Labels { title: "Across", backward: "←", forward: "→", weight_keys: "A slower D faster" }
   down = Labels {
     title: "Up and down",
@@ -33,8 +37,10 @@ pub fn draw(round: Round) -> Frame {
     weight_keys: "S slower W faster",
   }
 
-  draw_pendulum(edit frame, 5, round.pen.across, across)
-  draw_pendulum(edit frame, 14, round.pen.down, down)
+  // A series needs the blank rows that are around the pendulums in a free round.
+  (across_top, down_top) = if series is none { (5, 14) } else { (7, 15) }
+  draw_pendulum(edit frame, across_top, round.pen.across, across)
+  draw_pendulum(edit frame, down_top, round.pen.down, down)
   frame
 }
 
@@ -50,6 +56,14 @@ fn draw_ink(edit frame: Frame, row: Int, ink: Size) {
   frame.put(4, row, "█".repeat(filled), Style {
     color: if ink <= low_ink { :red } else { :magenta },
   })
+}
+
+fn draw_standing(edit frame: Frame, top: Int, round: Round, played: Series) {
+  goal = round.goal else panic("each try of a series has a goal")
+  put_pair(edit frame, top, "Targets", "{round.score.hits} of {goal}")
+  put_pair(edit frame, top + 1, "Seconds left", "{round.seconds_left()}")
+  put_pair(edit frame, top + 2, "Misses", "{played.misses()} of {max_misses}")
+  put_pair(edit frame, top + 3, "Total", played.total().with_commas())
 }
 
 fn draw_pendulum(edit frame: Frame, top: Int, swinging: Pendulum, labels: Labels) {

@@ -8,15 +8,9 @@ import ./screen { Glyph, cells_showing, paper_shown, steering_keys }
 
 with Fs, Disk = FakeDisk.new()
 
-// Plays up to this time, with → and then ↓ before the first tick and every 7 seconds after it.
 fn with_pushes(seed: u32, time: Duration) -> Game {
   var game = Game.new(seed)
-  game.press(" ")
-  for tick in 0..time.ms() / 50 {
-    if tick % 140 == 0 { game.press("\x1b[C\x1b[B") }
-    game.app.tick()
-  }
-
+  game.play_with_pushes(time)
   game
 }
 
@@ -109,6 +103,33 @@ test "a patch is red if the pen reaches it on the last step before it dries" {
   expect game.app.round.score.smears == 4
 }
 
+test "the dots stop at the target that will clear the sheet, and nothing beyond is lit" {
+  var game = Game.series(316), free = with_no_keys(316, 9s)
+  game.press(" ")
+  game.wait(9s)
+  expect game.standing().starts_with("Targets 3 of 4") and game.target_color(28, 16) == :green
+  expect game.app.round.forecast().path.last() == Cell { column: 29, row: 16 }
+  expect not game.cells_with('·').has_any(game.cells_beyond(29, 16))
+  expect game.target_color(16, 17) == :yellow and game.glyph_at(25, 18).style.color == :cyan
+  expect free.target_color(16, 17) == :green and free.glyph_at(25, 18).style.color == :red
+
+  game.wait(1.5s)
+  expect game.screen().contains(" Cleared: 1,934 points, 4 targets, 0 smears ")
+}
+
+test "the dots stop where the time will run out, and a target beyond them is yellow" {
+  var game = Game.series(65)
+  game.play_with_pushes(59.5s)
+  expect game.standing() == "Targets 3 of 4, Seconds left 1, Misses 0 of 3, Total 0"
+  expect game.glyph_at(39, 9).char == '◆' and game.glyph_at(36, 9).char == '·'
+  expect not game.cells_with('·').has_any(game.cells_beyond(36, 9))
+  expect game.target_color(30, 9) == :yellow
+
+  game.wait(500ms)
+  expect game.screen().contains(" Out of time: 300 points, 3 targets, 4 smears ")
+  expect game.standing() == "Targets 3 of 4, Seconds left 0, Misses 1 of 3, Total 0"
+}
+
 // Holds the screen to what happens if no key is pressed from now on.
 fn Game.expect_promises_kept(edit self) {
   shown = paper_shown(@frame())
@@ -134,8 +155,8 @@ fn Game.is_racing_a_patch(self) -> Bool {
 
 // Plays a round with this chance of a key before each tick, and returns it once it's over. It tries
 // the promises now and then, and at every tick from which a patch's end or the round's is in sight.
-fn play_and_hold_to_promises(seed: u32, key_chance: F64) -> Game {
-  var game = Game.new(seed), rng = random.new(seed), latest = Deque<Game>()
+fn play_and_hold_to_promises(take game: Game, key_chance: F64) -> Game {
+  var rng = random.new(game.app.seed), latest = Deque<Game>()
   game.press(" ")
   while game.app.phase is :playing {
     if rng.chance(key_chance) { game.press(steering_keys[rng.below(steering_keys.size)]) }
@@ -156,11 +177,16 @@ fn play_and_hold_to_promises(seed: u32, key_chance: F64) -> Game {
 
 test "the preview keeps its promises, whatever was pressed before" (seed: u32) {
   set_time_limit(120s)
-  _ = play_and_hold_to_promises(seed, 0.05)
+  _ = play_and_hold_to_promises(Game.new(seed), 0.05)
 }
 
 // In each of these rounds, the pen stops just short of swinging into another cell.
 test "the preview keeps its promises as the pen comes to rest" {
   set_time_limit(120s)
-  expect play_and_hold_to_promises(each(0, 9, 11), 0.0).app.round.ending() == :at_rest
+  expect play_and_hold_to_promises(Game.new(each(0, 9, 11)), 0.0).app.round.ending() == :at_rest
+}
+
+test "the preview keeps its promises in a try, however that ends" (seed: u32) {
+  set_time_limit(120s)
+  _ = play_and_hold_to_promises(Game.series(seed), 0.05)
 }

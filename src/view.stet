@@ -7,6 +7,7 @@ import ./help
 import ./panel
 import ./pen { Control }
 import ./round
+import ./series
 
 const screen_columns = board.columns + 1 + panel.columns
 const screen_rows = board.rows + 1
@@ -110,8 +111,13 @@ fn leave(edit app: App, exit: Exit) {
 
 fn screen(app: App) -> Frame {
   var frame = Frame.new((screen_columns, screen_rows))
-  board.draw(edit frame, app.round, app.seed)
-  frame.put_frame(board.columns + 1, 0, panel.draw(app.round))
+  board.draw(edit frame, app.round, label(app))
+  frame.put_frame(board.columns + 1, 0, panel.draw(app.round, app.series))
   frame.put(1, screen_rows - 1, help.line(app, screen_columns - 1), Style {})
   frame
+}
+
+fn label(app: App) -> Text {
+  sheet = app.sheet() else return "round {app.seed}"
+  "series {app.seed}, sheet {sheet} of {series.sheets}"
 }

@@ -88,3 +88,64 @@ test "before a series has begun, N goes on by five at once, and wraps" {
   game.press("n")
   game.expect_same_screen(Game.series(2))
 }
+
+test "the screen shows how the series stands, before and after each try" {
+  var game = Game.series(6)
+  for (sheet, before, caption, after) in [
+    (
+      1,
+      "0 of 4, Seconds left 60, Misses 0 of 3, Total 0",
+      "Cleared: 1,174 points, 4 targets, 4 smears",
+      "4 of 4, Seconds left 34, Misses 0 of 3, Total 1,174",
+    ),
+    (
+      2,
+      "0 of 6, Seconds left 60, Misses 0 of 3, Total 1,174",
+      "Cleared: 1,592 points, 6 targets, 4 smears",
+      "6 of 6, Seconds left 33, Misses 0 of 3, Total 2,766",
+    ),
+    (
+      3,
+      "0 of 8, Seconds left 60, Misses 0 of 3, Total 2,766",
+      "Out of time: 200 points, 2 targets, 6 smears",
+      "2 of 8, Seconds left 0, Misses 1 of 3, Total 2,766",
+    ),
+    (
+      3,
+      "0 of 8, Seconds left 60, Misses 1 of 3, Total 2,766",
+      "Out of time: 200 points, 2 targets, 6 smears",
+      "2 of 8, Seconds left 0, Misses 2 of 3, Total 2,766",
+    ),
+  ] {
+    label = "─ series 6, sheet {sheet} of 5 ─╮"
+    expect game.screen().contains(label) and game.standing() == "Targets {before}"
+    game.play_with_no_keys()
+    expect game.screen().contains(label) and game.standing() == "Targets {after}"
+    expect game.screen().contains(" {caption} ")
+    if sheet == 1 { expect game.screen().contains("Score       1,174") }
+    game.press(" ")
+  }
+}
+
+test "the last drop can clear a sheet, and so can the last step" {
+  (seed, ink, seconds, caption) = each(
+    (316, 0, 7, " Cleared: 500 points, 4 targets, 9 smears "),
+    (819, 84, 0, " Cleared: 668 points, 4 targets, 6 smears "),
+  )
+
+  var game = Game.series(u32(seed))
+  game.play_with_pushes(60s)
+  expect game.screen().contains(caption) and game.app.round.paper.ink == ink
+  expect game.app.round.steps_taken == (60 - seconds) * 80
+  expect game.standing().starts_with("Targets 4 of 4, Seconds left {seconds}, Misses 0 of 3")
+}
+
+test "in a running try N does nothing, and Q only pauses, which stops the time" {
+  var game = Game.series(6)
+  game.press(" n")
+  game.wait(1s)
+  game.press("q")
+  game.wait(2s)
+  expect game.help_line() == "Paused   Space resume   N new   Q quit"
+  expect game.app.seed == 6 and game.standing().contains("Seconds left 59")
+}
