@@ -18,6 +18,7 @@ pub type App {
   pub readonly round: Round,
   pub readonly phase: Phase = :ready,
   pub readonly saving: Saving = :unsaved,
+  pub readonly shows_results: Bool = false,
 
   // What the player is being asked to confirm, since it would lose the drawing.
   pub question: Exit? = none,
@@ -33,6 +34,7 @@ pub type App {
 
   // A series goes on for as long as it has a try to play.
   claim if @series is some(played) and @phase is not :over { not played.is_over() }
+  claim if @shows_results { @series is some(played) and played.is_over() }
 
 pub fn App.new(seed: u32, is_series: Bool = false) -> App {
   if not is_series { return App { seed, round: Round.new(seed) } }
@@ -83,13 +85,17 @@ inline fn App.end_round(edit self) {
   if edit @series is some(played) { played.record(@round) }
 }
 
-// After a try, brings up the next sheet, or the same one afresh.
+// After a try, brings up the next sheet, or the same one afresh. Once the series is over, switches
+// between the last drawing and the results.
 pub fn App.go_on(edit self) {
   if @phase is not :over { return }
   played = @series else return
-  if played.is_over() { return }
-  @round = played.next_try(@seed)
-  @phase = :ready
+  if played.is_over() {
+    @shows_results = not @shows_results
+  } else {
+    @round = played.next_try(@seed)
+    @phase = :ready
+  }
 }
 
 // A finished drawing is saved once, however often the key is pressed. A failed save can be retried.

@@ -1,9 +1,10 @@
-// Draws the paper in its border, with all that's on it.
+// Draws the paper in its border, with all that's on it, or a series' results in its place.
 import extra/tui { Frame, Style }
 import ./drawing
 import ./grid { Cell }
 import ./paper
 import ./round { Ending, Forecast, Round, ticks_per_second }
+import ./series { Series }
 import ./shapes { Patch, Target }
 
 pub const columns = grid.columns + 2
@@ -31,6 +32,21 @@ pub fn draw(edit frame: Frame, round: Round, label: Str) {
   for patch in round.patches { draw_patch(edit frame, patch, forecast, round.ticks) }
   for target in round.targets { draw_target(edit frame, target, forecast) }
   put(edit frame, round.pen.cell(), "◆", Style { bold: true })
+}
+
+pub fn draw_results(edit frame: Frame, series: Series, label: Str) {
+  draw_border(edit frame, label)
+  (left, top) = (4, 6)
+  frame.put(left, top, if series.is_won() { "Series won" } else { "Series lost" }, Style {
+    bold: true,
+  })
+
+  for at, played in series.tries {
+    frame.put(left, top + 2 + at, drawing.try_summary(played), Style {})
+  }
+
+  total = "Total: {series.total().with_commas()} points"
+  frame.put(left, top + 3 + series.tries.size, total, Style { bold: true })
 }
 
 table headline(ending: Ending) -> Str {

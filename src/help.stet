@@ -56,6 +56,7 @@ fn series_line(app: App, played: Series, columns: Int) -> Text {
 }
 
 fn what_comes_next(app: App, played: Series) -> Str {
+  if app.shows_results { return "last drawing" }
   if played.is_over() { return "results" }
   if app.round.is_cleared() { "next sheet" } else { "try again" }
 }

@@ -111,7 +111,12 @@ fn leave(edit app: App, exit: Exit) {
 
 fn screen(app: App) -> Frame {
   var frame = Frame.new((screen_columns, screen_rows))
-  board.draw(edit frame, app.round, label(app))
+  if app.shows_results and app.series is some(played) {
+    board.draw_results(edit frame, played, label(app))
+  } else {
+    board.draw(edit frame, app.round, label(app))
+  }
+
   frame.put_frame(board.columns + 1, 0, panel.draw(app.round, app.series))
   frame.put(1, screen_rows - 1, help.line(app, screen_columns - 1), Style {})
   frame

@@ -88,7 +88,7 @@ fn promise(game: Round, trial: Pen) -> Int {
   targets - 2 * patches
 }
 
-fn best_control(game: Round) -> Control? {
+pub fn best_control(game: Round) -> Control? {
   var best: Control? = none, best_promise = promise(game, game.pen)
   for control in controls {
     var trial = copy game.pen

@@ -2,6 +2,7 @@
 import io
 import system { FakeDisk }
 import ./game { Game }
+import ./whole_rounds { best_control }
 
 with Fs, Disk = FakeDisk.new()
 
@@ -148,4 +149,96 @@ test "in a running try N does nothing, and Q only pauses, which stops the time" 
   game.wait(2s)
   expect game.help_line() == "Paused   Space resume   N new   Q quit"
   expect game.app.seed == 6 and game.standing().contains("Seconds left 59")
+}
+
+// The 21 rows inside the border.
+fn Game.paper_rows(edit self) -> List<Text> {
+  @screen().lines()[1..22].map(line => "{line.split_text("│").list()[1].trim_end()}")
+}
+
+fn Game.results(edit self) -> List<Text> {
+  @paper_rows().filter(row => not row.is_empty()).map(row => "{row.trim()}")
+}
+
+test "once a series is lost, Space switches between the last drawing and the results" {
+  var game = Game.series(6), drawings = List<List<Text>>()
+  for tries in 0..5 {
+    if tries > 0 { game.press(" ") }
+    game.play_with_no_keys()
+    drawings.push(game.paper_rows())
+  }
+
+  last_drawing = game.screen()
+  expect last_drawing.contains(" Out of time: 200 points, 2 targets, 6 smears ")
+  expect game.help_line().starts_with("Space results")
+  game.press(" ")
+  expect game.help_line().starts_with("Space last drawing")
+  expect game.results() == [
+    "Series lost",
+    "Sheet 1, cleared: 1,174 points, 4 targets, 4 smears",
+    "Sheet 2, cleared: 1,592 points, 6 targets, 4 smears",
+    "Sheet 3, missed: 200 points, 2 targets, 6 smears",
+    "Sheet 3, missed: 200 points, 2 targets, 6 smears",
+    "Sheet 3, missed: 200 points, 2 targets, 6 smears",
+    "Total: 2,766 points",
+  ]
+
+  game.press(" ")
+  expect game.screen() == last_drawing
+
+  // Either screen saves the drawings as they were shown, and switching doesn't allow a second save.
+  game.press(each("\r \r", " \r \r"))
+  text = io.read_text("pendulums-series-6.txt")
+  expect Fs.files.size == 1 and text.lines().size == 111
+  for at, rows in drawings {
+    expect text.lines()[at * 22..at * 22 + 21].join("\n") == rows.join("\n")
+  }
+}
+
+// Plays the try that's waiting, and steers it by the preview.
+fn Game.steer(edit self) {
+  @press(" ")
+  while @app.phase is :playing {
+    if @app.round.ticks % 2 == 0 and best_control(@app.round) is some(control) {
+      @app.apply(control)
+    }
+
+    @app.tick()
+  }
+}
+
+test "after two misses, clearing sheet 5 wins the series, and missing it loses" {
+  set_time_limit(120s)
+  var game = Game.series(34), total = 0
+  for sheet in 1..=4 {
+    if sheet is 2 | 4 {
+      game.play_with_no_keys()
+      game.press(" ")
+    }
+
+    game.steer()
+    total += game.app.round.score.points + 2 * game.app.round.paper.ink
+    game.press(" ")
+  }
+
+  var lost = copy game
+  lost.play_with_no_keys()
+  lost.press(" ")
+  expect lost.results()[0] == "Series lost"
+    and lost.results()[8] == "Total: {total.with_commas()} points"
+
+  game.steer()
+  total += game.app.round.score.points + 2 * game.app.round.paper.ink
+  game.press(" \r")
+  results = game.results()
+  expect results[0] == "Series won" and results[8..] == ["Total: {total.with_commas()} points"]
+  expect results[1..8].map(line => line.cut(':').0) == [
+    "Sheet 1, cleared", "Sheet 2, missed", "Sheet 2, cleared", "Sheet 3, cleared",
+    "Sheet 4, missed", "Sheet 4, cleared", "Sheet 5, cleared",
+  ]
+
+  text = io.read_text("pendulums-series-34.txt")
+  expect text.lines().size == 155
+    and text.ends_with(": {total.with_commas()} points, 5 of 5 sheets\n")
+  for at in 1..=7 { expect text.lines()[at * 22 - 1] == results[at] }
 }
