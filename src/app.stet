@@ -2,7 +2,7 @@
 import ./drawing
 import ./pen { Control }
 import ./round { Round }
-import ./series { Series, Sheet }
+import ./series { Series, Sheet, Try }
 
 pub type Phase = ready | playing | paused | over
 
@@ -36,6 +36,11 @@ pub type App {
   claim if @series is some(played) and @phase is not :over { not played.is_over() }
   claim if @shows_results { @series is some(played) and played.is_over() }
 
+  // A try is in its series from the moment that it ends.
+  claim if @series is some(played) and @phase is :over {
+    played.tries.last() is some(last) and identical(last.round, @round)
+  }
+
 pub fn App.new(seed: u32, is_series: Bool = false) -> App {
   if not is_series { return App { seed, round: Round.new(seed) } }
   fresh = Series.new()
@@ -68,7 +73,7 @@ pub fn App.apply(edit self, control: Control) {
   @round.apply(control)
 
   // A push against the swing can stop the pen dead.
-  if @round.is_over() { @end_round() }
+  if @round.is_over() { end_round(edit @phase, edit @series, @round) }
 }
 
 pub fn App.tick(edit self) {
@@ -77,12 +82,15 @@ pub fn App.tick(edit self) {
 
   if @phase is not :playing { return }
   @round.tick()
-  if @round.is_over() { @end_round() }
+  if @round.is_over() { end_round(edit @phase, edit @series, @round) }
 }
 
-inline fn App.end_round(edit self) {
-  @phase = :over
-  if edit @series is some(played) { played.record(@round) }
+// This takes fields, since App's claims don't hold until it's done.
+fn end_round(edit phase: Phase, edit series: Series?, ended: Round) {
+  proved require if series is some(played) { not played.is_over() }
+
+  phase = :over
+  if edit series is some(played) { played.record(ended) }
 }
 
 // After a try, brings up the next sheet, or the same one afresh. Once the series is over, switches
@@ -153,6 +161,23 @@ pub fn App.has_begun(self) -> Bool {
 }
 
 pub fn App.has_unsaved_drawing(self) -> Bool { @has_begun() and @saving is not :saved(_) }
+
+spec fn App.tries(self) -> [Try] {
+  if @series is some(played) { played.tries } else { [] }
+}
+
+// Each earlier try is still there, and what was on the paper is still on it, or is the last try.
+pub spec fn App.has_kept_drawings(self, later: App) -> Bool {
+  later.has_begun()
+    and later.tries().size >= @tries().size
+    and (every at, played in @tries() { identical(later.tries()[at], played) })
+    and (@phase is :ready
+      or if later.phase is :ready {
+        later.tries().last() is some(last) and identical(last.round.paper, @round.paper)
+      } else {
+        identical(later.round.paper, @round.paper)
+      })
+}
 
 pub spec fn App.has_only_dropped_question(self, later: App) -> Bool {
   identical(later, App { ..self, question: none })

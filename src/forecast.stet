@@ -29,10 +29,8 @@ pub fn Round.forecast(self) -> Forecast {
       and @has_spread_ink_to(ahead.paper, steps)
       and @goes_on_for(steps)
     invariant ahead.ticks == @ticks + steps / steps_per_tick
-    invariant every target: Target {
-      ahead.targets.has(target) == (@targets.has(target) and not @pen.crosses(target.cells, steps))
-    }
-
+    invariant ahead.steps_taken == @steps_taken + steps and ahead.score.hits == @hits_after(steps)
+    invariant ahead.targets == @targets.filter(target => not @pen.crosses(target.cells, steps))
     invariant every patch: Patch {
       ahead.patches.has(patch)
         == (@patches.has(patch)
@@ -54,6 +52,12 @@ pub fn Round.forecast(self) -> Forecast {
     forecast.hits += ahead.targets.filter(target => target.covers(cell))
     forecast.smears += ahead.patches.filter(patch => patch.covers(cell))
     ahead.step()
+    proof filter_again(
+      @targets,
+      target => not @pen.crosses(target.cells, steps),
+      target => target.covers(ahead.pen.cell()),
+      target => @pen.crosses(target.cells, steps + 1),
+    )
     prove @has_spread_ink_to(ahead.paper, steps + 1)
     if (steps + 1) % steps_per_tick == 0 { ahead.pass_time() }
   }
@@ -129,6 +133,8 @@ spec fn Round.has_spread_ink_to(self, sheet: Paper, steps: Int) -> Bool {
 // Each drop inks one cell, so the ink has run out just when 600 cells have called for it.
 proof fn ends_when_foreseen(round: Round, later: Round, steps: Int) {
   require later.pen == round.pen.after(steps), round.has_spread_ink_to(later.paper, steps)
+  require later.goal == round.goal, later.steps_taken == round.steps_taken + steps
+  require later.score.hits == round.hits_after(steps)
   claim later.is_over() == round.is_over_after(steps)
 
   spec inked = later.paper.marks.keys()
