@@ -32,8 +32,9 @@ pub type App {
     @phase is :over or (@phase is :ready and @series is not none)
   }
 
-  // A series goes on for as long as it has a try to play.
-  claim if @series is some(played) and @phase is not :over { not played.is_over() }
+  // A free round has no goal, and a try that hasn't ended has that of its series' next sheet.
+  claim (@series is none) == (@round.goal is none)
+  claim if @series is some(played) and @phase is not :over { played.is_waiting_for(@round) }
   claim if @shows_results { @series is some(played) and played.is_over() }
 
   // A try is in its series from the moment that it ends.
@@ -68,6 +69,7 @@ pub fn App.pause(edit self) {
 pub fn App.apply(edit self, control: Control) {
   claim if old @phase is :playing { Round.apply.calls.size == 1 } else { identical(self, old self) }
   claim if old @phase is :playing { (old @round.pen).was_steered_to(@round.pen, control) }
+  claim (old self).has_only_added_ended_try(self)
 
   if @phase is not :playing { return }
   @round.apply(control)
@@ -79,6 +81,7 @@ pub fn App.apply(edit self, control: Control) {
 pub fn App.tick(edit self) {
   claim if old @phase is :playing { Round.tick.calls.size == 1 } else { identical(self, old self) }
   claim Round.apply never called
+  claim (old self).has_only_added_ended_try(self)
 
   if @phase is not :playing { return }
   @round.tick()
@@ -87,7 +90,7 @@ pub fn App.tick(edit self) {
 
 // This takes fields, since App's claims don't hold until it's done.
 fn end_round(edit phase: Phase, edit series: Series?, ended: Round) {
-  proved require if series is some(played) { not played.is_over() }
+  proved require ended.is_over(), if series is some(played) { played.is_waiting_for(ended) }
 
   phase = :over
   if edit series is some(played) { played.record(ended) }
@@ -96,6 +99,8 @@ fn end_round(edit phase: Phase, edit series: Series?, ended: Round) {
 // After a try, brings up the next sheet, or the same one afresh. Once the series is over, switches
 // between the last drawing and the results.
 pub fn App.go_on(edit self) {
+  claim identical(@series, old @series) and @saving == old @saving
+
   if @phase is not :over { return }
   played = @series else return
   if played.is_over() {
@@ -166,11 +171,24 @@ spec fn App.tries(self) -> [Try] {
   if @series is some(played) { played.tries } else { [] }
 }
 
+spec fn App.has_kept_tries(self, later: App) -> Bool {
+  later.tries().size >= @tries().size
+    and every at, played in @tries() { identical(later.tries()[at], played) }
+}
+
+// A series has gained one try if that has just ended, and otherwise none. It doesn't count as
+// saved.
+spec fn App.has_only_added_ended_try(self, later: App) -> Bool {
+  has_ended = @series is not none and @phase is :playing and later.phase is :over
+  @has_kept_tries(later)
+    and later.saving == @saving
+    and later.tries().size == @tries().size + if has_ended { 1 } else { 0 }
+}
+
 // Each earlier try is still there, and what was on the paper is still on it, or is the last try.
 pub spec fn App.has_kept_drawings(self, later: App) -> Bool {
   later.has_begun()
-    and later.tries().size >= @tries().size
-    and (every at, played in @tries() { identical(later.tries()[at], played) })
+    and @has_kept_tries(later)
     and (@phase is :ready
       or if later.phase is :ready {
         later.tries().last() is some(last) and identical(last.round.paper, @round.paper)

@@ -65,6 +65,11 @@ pub type Round {
   // Every patch is still wet, and will have dried 15 seconds from now.
   claim every patch in @patches { @ticks < patch.dries_at <= @ticks + 15 * ticks_per_second }
 
+  // A try never runs past its goal or its 60 seconds.
+  claim if @goal is some(goal) {
+    @score.hits <= goal and @steps_taken <= 60 * ticks_per_second * steps_per_tick
+  }
+
 // The same seed and the same controls at the same ticks give the same round.
 pub fn Round.new(seed: Int, goal: Goal? = none) -> Round {
   claim result.goal == goal and result.steps_taken == 0
@@ -126,6 +131,10 @@ pub fn Round.seconds_left(self) -> Int {
 
 // Whether every target is outside the swings, so that only a push can bring one within reach.
 pub fn Round.needs_wider_swing(self) -> Bool {
+  claim result == every target in @targets {
+    every cell in target.cells { not @pen.span().covers(cell) }
+  }
+
   span = @pen.span()
   not @targets.any(target => target.cells.any(cell => span.covers(cell)))
 }
@@ -350,7 +359,7 @@ proof fn filter_again<T: Exact>(
 
 // Moves the pen by a dot at most, and deals with whatever it lands on.
 fn Round.step(edit self) {
-  proved require @paper.ink > 0
+  proved require not @is_over()
   claim @pen == (old @pen).stepped() and @steps_taken == old @steps_taken + 1
   claim @paper.is_inked(@pen.cell())
   claim every cell: Cell {
