@@ -128,3 +128,43 @@ test "whatever is pressed, an unsaved drawing is lost just when Y answers the qu
   if start is :with_a_full_disk { Fs.free_bytes = 0 }
   explore(game, 3)
 }
+
+// How many drawings the game could still save: those that have ended, and any that's under way.
+fn Game.drawings_held(self) -> Int {
+  if @session.has_quit() { return 0 }
+  (@app.series?.tries.size else 0) + if @app.phase is :playing | :paused { 1 } else { 0 }
+}
+
+// The same for a series. The longest file on the disk says how many drawings are safe.
+fn explore_series(game: Game, depth: Int) {
+  if depth == 0 or game.session.has_quit() { return }
+  var before = copy game
+  is_asking = before.screen().contains("lose these drawings?")
+  files = copy Fs.files
+  is_at_stake = game.drawings_held() > 0
+    and files.all((_, bytes) => bytes.count(byte => byte == '\n') < 22 * game.drawings_held())
+  for key in ["q", "n", "y", " ", "\r", "\t"] {
+    var after = copy before
+    after.press(key)
+    is_gone = after.drawings_held() < game.drawings_held()
+    if is_at_stake { expect (key, is_gone) == (key, is_asking and key == "y") }
+    should_ask =
+      is_at_stake and key is "q" | "n" and not is_asking and game.app.phase is not :playing
+    expect (key, after.screen().contains("lose these drawings?")) == (key, should_ask)
+    if after.app.series is not none { explore_series(after, depth - 1) }
+    Fs.files = files
+  }
+}
+
+test "whatever is pressed in a series, Q and N ask just when a try is unsaved, and only Y loses it" {
+  set_time_limit(120s)
+  (seed, tries) = each((6, 1), (6, 2), (8, 3))
+  var game = Game.series(u32(seed))
+  for played in 0..tries {
+    if played > 0 { game.press("\r ") }
+    game.play_with_no_keys()
+  }
+
+  if each(false, true) { Fs.free_bytes = 0 }
+  explore_series(game, 3)
+}

@@ -2,6 +2,8 @@
 import io
 import system { FakeDisk }
 import ./game { Game }
+import ./pen { Axis, Control, Pen }
+import ./pendulum { Push }
 import ./whole_rounds { best_control }
 
 with Fs, Disk = FakeDisk.new()
@@ -241,4 +243,54 @@ test "after two misses, clearing sheet 5 wins the series, and missing it loses" 
   expect text.lines().size == 155
     and text.ends_with(": {total.with_commas()} points, 5 of 5 sheets\n")
   for at in 1..=7 { expect text.lines()[at * 22 - 1] == results[at] }
+}
+
+test "the longest number fits, and a long reason leaves room for what Space will do" {
+  var game = Game.series(4_294_967_295)
+  expect game.screen().contains(" Two Pendulums One Pen ── series 4294967295, sheet 1 of 5 ─╮")
+  game.play_with_no_keys()
+  Fs.failing_syncs = 1
+  game.press("\r")
+  expect game.help_line()
+    == "Not saved: the system reported an error   Enter retry   Space try again"
+
+  Fs.files["pendulums-series-4294967295.txt"] = copy "mine".bytes
+  game.press("\r")
+  expect game.help_line()
+    == "Saved as pendulums-series-4294967295-2.txt   Space try again   N new   Q quit"
+  expect Fs.files.get("pendulums-series-4294967295.txt") == "mine".bytes
+}
+
+// A push that would leave its pendulum with a swing that more pushes can bring down to nothing.
+fn braking_push(pen: Pen) -> Control? {
+  for axis in Axis.all {
+    for push in Push.all {
+      var trial = copy pen
+      trial.apply(:push(axis, push))
+      (before, after) = if axis is :across {
+        (pen.across, trial.across)
+      } else {
+        (pen.down, trial.down)
+      }
+
+      if after.swing() < before.swing() and after.swing() % 200_000 < 20_000 {
+        return :push(axis, push)
+      }
+    }
+  }
+
+  none
+}
+
+test "a push that stops the pen is a miss" {
+  var game = Game.series(6)
+  game.press(" ")
+  while game.app.phase is :playing {
+    game.app.tick()
+    expect game.app.phase is :playing
+    if braking_push(game.app.round.pen) is some(push) { game.app.apply(push) }
+  }
+
+  expect game.screen().contains(" The pen has stopped: ")
+  expect game.standing().ends_with("Misses 1 of 3, Total 0")
 }

@@ -30,6 +30,10 @@ fn main() {
   terminal = Exec.stream(child, :input) else panic("it has no terminal")
   var screen = tui.Pane.new(80, 24, 0)
   wait_for(terminal, edit screen, "Space start")
+  terminal.add("\t".bytes)
+  wait_for(terminal, edit screen, "sheet 1 of 5")
+  terminal.add("\t".bytes)
+  wait_for(terminal, edit screen, "Tab series")
   terminal.add(" ".bytes)
   wait_for(terminal, edit screen, "Space pause")
   terminal.add("qq".bytes)
