@@ -41,6 +41,7 @@
 - When a try has ended, or on the results, Enter saves all tries so far in one file: each try's 21 rows and a line, in the order played, and then a summary. A saved series isn't saved again until another try has ended, and then it gets a new file.
 - Where the round is paused, or has ended and isn't saved (a failed save included), Q and N first ask, in place of the help line. In a window that's too small, the question takes the place of the notice about its size. Before the start, or once the drawing is saved, they act at once. In a series they ask just when some try has begun and isn't saved, even while the next sheet waits, and in a running try they act as in a running round.
 - Y or y goes ahead, and does nothing when there's no question. Any other key only takes the question away, even Q, N, Space, Enter, Alt-Y or Ctrl-Z. Pasted text isn't an answer.
+- In a series, the help line leaves out N and Q if a long file name or reason leaves no room for them. They still work.
 - Ctrl-C and signals end the game at once, without asking.
 - If a drawing's file name is taken, it gets -2, -3 and so on. A round that's saved isn't saved again. A save that fails can be tried again, but only in the same folder. If a disk fails at the very end of a save, the game says "Not saved" though the file is there, and trying again makes a second copy.
 - A running round is paused if the window becomes too small for it. Ctrl-Z stops its clock, and it runs on as soon as the game is back in the foreground.
