@@ -1,19 +1,20 @@
 # Notes
 
 ## Open questions
-- Should Enter also save while the next sheet waits for Space? The ticket has it save "when a try has ended, or on the results", so for now it does nothing there. The earlier tries are kept, and can be saved when the next one ends.
+- After L shortens the dots, may a patch appear where the long ones were? That's still the pen's path, and it has been shown, so by rule 3 it may not for now. So a quick look with L and L again can change where later patches and targets appear.
 
 ## Rules that must always hold
 1. A target counts when my pen crosses it, even between ticks, and it counts only once.
 2. Each newly inked cell costs me exactly one drop. Going over old ink is free, and I never draw with ink that I don't have.
-3. A new wet patch never appears on the path that the preview has shown me.
+3. A new wet patch never appears on the path that the preview has shown me, even if I've since shortened the dots.
 4. The preview tells the truth: if I press nothing, the pen goes exactly there, to every dot that it shows.
 5. The pen never jumps and never leaves the paper, whatever I press.
 6. The file that I save holds my drawing and my score, and saving never overwrites another file.
-7. If I press nothing for a second and a half, the targets that count are just the green ones, and the patches that smear are just the red ones.
+7. At either length of the dots, if I press nothing for that long, the targets that count are just the green ones, and the patches that smear are just the red ones.
 8. No key but Ctrl-C, or a Y that answers the question, loses a drawing that I've begun and haven't saved, from this round or try or an earlier try.
-9. Until it ends, a try plays exactly as the free round of its number does with the same keys, and every rule about targets, ink, patches and the preview holds in it.
+9. Until it ends, a try plays exactly as the free round of its number does with the same keys and length of dots, and every rule about targets, ink, patches and the preview holds in it.
 10. I move on to a harder sheet only by clearing this one in time, and my total counts each cleared sheet exactly once.
+11. If I never press L, every round plays, scores and saves as it did before there were long dots.
 
 ## Other rules
 - A cell is one character of the 60 by 21 paper. The pen draws finer dots inside a cell, at no further cost.
@@ -23,11 +24,14 @@
 - A swing that's left alone halves in 40 seconds. The pen is at rest once both swings are under a fortieth of their reach, and a push that leaves them so ends the round at once.
 - After a push, that pendulum ignores pushes for 0.3 seconds. No push can swing it past the paper's edge.
 - Pushes and slides do nothing before the start or during a pause.
-- The dots show the next second and a half. If the round would end sooner with no keys, for any reason, they stop in the cell where it would end, and nothing beyond is green or red. That counts the drops that smears on the way would take. New targets and patches still keep off the whole second and a half.
+- Short dots show the next second and a half, and long ones three seconds. If the round would end sooner with no keys, for any reason, they stop in the cell where it would end, and nothing beyond is green or red. That counts the drops that smears on the way would take. New targets and patches still keep off the whole length.
+- L switches the length at once and at no cost, before the start, while a round runs and in a pause. It does nothing once a round or a try has ended. The help line offers it only while a round runs or is paused.
+- The game opens with short dots, and the choice lasts through N, Tab and each new try. A round's first five targets keep off only the short dots, so they're the same at either length.
 - There are up to five targets. Each stays until it's hit, and a new one appears only on blank, dry paper that's off the preview.
 - A wet patch appears about every 3 seconds, on blank or inked paper, and dries without a trace after 15. It never overlaps another patch.
-- Only a red patch shows `!`, where the dots cross it. Where they cross a patch that will have dried, they show as `·`, and the rest of it looks like any fading patch.
-- A preview that a key has replaced keeps patches away until the end of the next tick. After that it's no longer the pen's path, so a patch may appear there.
+- Only a red patch shows `!`, where the dots cross it. Where they cross a patch that will have dried, they show as `·`, and the rest of it looks like any other patch, which fades only in its last two seconds.
+- A preview that a push or a slide has replaced keeps patches away until the end of the next tick. After that it's no longer the pen's path, so a patch may appear there.
+- After L shortens the dots, new patches keep off the pen's course up to the moment that the long ones had reached, even if it's steered meanwhile. New targets keep off only the short dots.
 - A patch smears once, all over, and is then gone. It doesn't change the pen's course. A smear uses ink, at the same one drop for each newly inked cell. If the ink runs out during a smear, the rest of its blank cells stay blank.
 - A round ends when the pen comes to rest. A free round has no time limit, so pushes that hold the pen on old ink can keep it going for ever.
 - The round ends as the last drop is used, and that drop can still hit a target.
@@ -38,7 +42,8 @@
 - A try is cleared, and ends, at the very step that meets its goal, even with the last drop or on the last step. Its caption begins with the first that applies of "Cleared", "Out of ink", "The pen has stopped" and "Out of time".
 - The score, the misses and the total take in a try as soon as it ends. The sheet's number changes only when Space brings up the next one. The seconds left are rounded up.
 - Once a series is over, Space switches between the last drawing and the results, which take the paper's place.
-- When a try has ended, or on the results, Enter saves all tries so far in one file: each try's 21 rows and a line, in the order played, and then a summary. A saved series isn't saved again until another try has ended, and then it gets a new file.
+- When a try has ended, while the next one waits for Space, or on the results, Enter saves all the tries that have ended in one file: each try's 21 rows and a line, in the order played, and then a summary. A saved series isn't saved again until another try has ended, and then it gets a new file. Before a series' first try, Enter does nothing.
+- While a later try waits, the help line offers Enter or says how the save went, even one from before that Space, in place of the words on how to play.
 - Where the round is paused, or has ended and isn't saved (a failed save included), Q and N first ask, in place of the help line. In a window that's too small, the question takes the place of the notice about its size. Before the start, or once the drawing is saved, they act at once. In a series they ask just when some try has begun and isn't saved, even while the next sheet waits, and in a running try they act as in a running round.
 - Y or y goes ahead, and does nothing when there's no question. Any other key only takes the question away, even Q, N, Space, Enter, Alt-Y or Ctrl-Z. Pasted text isn't an answer.
 - In a series, the help line leaves out N and Q if a long file name or reason leaves no room for them. They still work.
