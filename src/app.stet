@@ -113,6 +113,9 @@ pub fn App.go_on(edit self) {
 
 // A finished drawing is saved once, however often the key is pressed. A failed save can be retried.
 pub fn App.save(edit self) {
+  spec is_between_tries = old @phase is :ready and (old self).tries().size > 0
+  spec is_due = (old @phase is :over or is_between_tries) and old @saving is not :saved(_)
+
   claim identical(self, App { ..old self, saving: @saving })
 
   // It saves this round, and only if that has ended and hasn't been saved.
@@ -124,17 +127,14 @@ pub fn App.save(edit self) {
       and old @saving is not :saved(_)
   }
 
-  // In a series it saves all the tries so far, on the same terms.
+  // In a series it saves all the tries that have ended, and may also do so while the next one
+  // waits.
   claim before drawing.save_series(saved_series, seed) {
-    old @series is some(played)
-      and identical(saved_series, played)
-      and seed == old @seed
-      and old @phase is :over
-      and old @saving is not :saved(_)
+    old @series is some(played) and identical(saved_series, played) and seed == old @seed and is_due
   }
 
   // A finished drawing that hasn't been saved gets one try.
-  claim if old @phase is :over and old @saving is not :saved(_) {
+  claim if is_due {
     drawing.save.calls.size + drawing.save_series.calls.size == 1
   }
 
@@ -142,7 +142,7 @@ pub fn App.save(edit self) {
   claim (@saving is :saved(_))
     == (old @saving is :saved(_) or drawing.save returned _ or drawing.save_series returned _)
 
-  if @phase is not :over or @saving is :saved(_) { return }
+  if @phase is :playing | :paused or not @has_unsaved_drawing() { return }
   name = match @series {
     some(played) => drawing.save_series(played, @seed)
     none => drawing.save(@round, @seed)

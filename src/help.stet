@@ -37,10 +37,9 @@ fn free_round_line(app: App) -> Text {
 fn series_line(app: App, played: Series, columns: Int) -> Text {
   start = match app.phase {
     :ready if not app.has_begun() => "{aim}   Space start   Tab free round"
-    :ready => "{aim}   Space start"
     :playing => return steering
     :paused => "Paused   Space resume"
-    :over => {
+    :ready | :over => {
       space = "Space {what_comes_next(app, played)}"
       match app.saving {
         :unsaved => "{space}   Enter save the drawings"
@@ -56,6 +55,7 @@ fn series_line(app: App, played: Series, columns: Int) -> Text {
 }
 
 fn what_comes_next(app: App, played: Series) -> Str {
+  if app.phase is :ready { return "start" }
   if app.shows_results { return "last drawing" }
   if played.is_over() { return "results" }
   if app.round.is_cleared() { "next sheet" } else { "try again" }

@@ -52,7 +52,7 @@ test "a series is saved once after each try, and N asks while a sheet waits" {
   second = io.read_text("pendulums-series-6-2.txt")
   expect second.lines().size == 45 and second.lines()[..22] == first.lines()[..22]
 
-  game.press(" \rn")
+  game.press(" n")
   expect game.help_line()
     == "Start a new series, and lose these drawings?   Y yes   any other key no"
   game.press("y")
@@ -84,6 +84,59 @@ test "a save that fails can be tried again, and until then Q asks" {
   Fs.free_bytes = 1_000_000
   game.press("x\r")
   expect game.help_line().starts_with("Saved as pendulums-series-6.txt")
+}
+
+test "Enter saves the tries that have ended while the next sheet waits, and nothing before the first" {
+  var game = Game.series(6)
+  game.press("\r")
+  game.expect_same_screen(Game.series(6))
+  expect Fs.files.is_empty()
+
+  game.play_with_no_keys()
+  game.press(" ")
+  waiting = game.screen()
+  expect game.help_line() == "Space start   Enter save the drawings   N new   Q quit"
+  game.press("\r")
+  text = io.read_text("pendulums-series-6.txt")
+  expect text.lines().size == 23 and text.ends_with("series 6: 1,174 points, 1 of 5 sheets\n")
+  expect game.help_line() == "Saved as pendulums-series-6.txt   Space start   N new   Q quit"
+  game.wait(200ms)
+  expect game.screen().lines()[..23] == waiting.lines()[..23]
+
+  game.press("\rq")
+  expect Fs.files.size == 1 and game.session.has_quit()
+}
+
+test "Enter saves the same file before and after Space, whether the try was cleared or missed" {
+  var before = Game.series(each(6, 8))
+  before.play_with_no_keys()
+  var after = copy before
+  before.press("\r \r")
+  files = copy Fs.files
+  Fs.files.clear()
+  after.press(" \r")
+  expect Fs.files == files and files.size == 1
+  after.expect_same_screen(before)
+}
+
+test "a save that fails while a sheet waits can be tried again, but not once that try has begun" {
+  var game = Game.series(6)
+  game.play_with_no_keys()
+  Fs.free_bytes = 0
+  game.press(each("\r ", " \r"))
+  expect game.help_line()
+    == "Not saved: the disk is full   Enter retry   Space start   N new   Q quit"
+
+  Fs.free_bytes = 1_000_000
+  var begun = copy game
+  begun.press(" \r \r")
+  expect Fs.files.is_empty()
+  game.press("\r")
+  expect game.help_line().starts_with("Saved as pendulums-series-6.txt")
+
+  // That file doesn't hold the try that begins now.
+  game.press(" qq")
+  expect game.help_line().starts_with("Quit, and lose these drawings?")
 }
 
 test "before a series has begun, N goes on by five at once, and wraps" {
