@@ -1,6 +1,6 @@
 // A sitting at the game: the current round, whether it's running, and any series that it's in.
 import ./drawing
-import ./pen { Control }
+import ./pen { Control, Lookahead }
 import ./round { Round }
 import ./series { Series, Sheet, Try }
 
@@ -42,10 +42,10 @@ pub type App {
     played.tries.last() is some(last) and identical(last.round, @round)
   }
 
-pub fn App.new(seed: u32, is_series: Bool = false) -> App {
-  if not is_series { return App { seed, round: Round.new(seed) } }
+pub fn App.new(seed: u32, is_series: Bool = false, lookahead: Lookahead = :short) -> App {
+  if not is_series { return App { seed, round: Round.new(seed, none, lookahead) } }
   fresh = Series.new()
-  App { seed, round: fresh.next_try(seed), series: fresh }
+  App { seed, round: fresh.next_try(seed, lookahead), series: fresh }
 }
 
 pub fn App.resume(edit self) {
@@ -106,7 +106,7 @@ pub fn App.go_on(edit self) {
   if played.is_over() {
     @shows_results = not @shows_results
   } else {
-    @round = played.next_try(@seed)
+    @round = played.next_try(@seed, @round.lookahead)
     @phase = :ready
   }
 }
@@ -204,13 +204,15 @@ pub spec fn App.has_only_dropped_question(self, later: App) -> Bool {
 // The next series starts at the first round that this one doesn't play.
 pub fn App.start_another(edit self) {
   self = if @series is none {
-    App.new(@seed +% 1)
+    App.new(@seed +% 1, lookahead: @round.lookahead)
   } else {
-    App.new(@seed +% series.sheets, is_series: true)
+    App.new(@seed +% series.sheets, is_series: true, lookahead: @round.lookahead)
   }
 }
 
 // Swaps a free round for the series of the same number, or back, unless it has begun.
 pub fn App.switch_mode(edit self) {
-  if not @has_begun() { self = App.new(@seed, is_series: @series is none) }
+  if not @has_begun() {
+    self = App.new(@seed, is_series: @series is none, lookahead: @round.lookahead)
+  }
 }

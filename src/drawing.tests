@@ -33,7 +33,7 @@ test "whatever the disk does, an earlier file is kept, and a saved drawing is wh
 test "a series' file has each try's drawing and line, in the order played, and then a summary" {
   var played = Series.new()
   while not played.is_over() {
-    var round = played.next_try(6)
+    var round = played.next_try(6, :short)
     while not round.is_over() { round.tick() }
     played.record(round)
   }

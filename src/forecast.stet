@@ -1,5 +1,5 @@
-// What the next second and a half of a round holds, if no key is pressed. The screen shows this as
-// the dots, the green targets and the red patches.
+// What a round holds as far as its lookahead, if no key is pressed. The screen shows this as the
+// dots, the green targets and the red patches.
 part of round
 
 pub data Forecast {
@@ -10,17 +10,17 @@ pub data Forecast {
 }
 
 // Plays a copy of the round ahead. Nothing new has to appear in the copy, since new targets and
-// patches keep off the pen's whole second and a half, and so can't change what happens in it.
+// patches keep off the pen's whole course, and so can't change what happens in it.
 pub fn Round.forecast(self) -> Forecast {
-  // It stops just where the round would end, or else after a second and a half.
-  claim 1 <= result.path.size <= pen.preview_steps + 1
+  // It stops just where the round would end, or else after the dots' whole length.
+  claim 1 <= result.path.size <= @lookahead.steps + 1
   claim @goes_on_for(result.path.size - 1)
-  claim result.path.size == pen.preview_steps + 1 or @is_over_after(result.path.size - 1)
+  claim result.path.size == @lookahead.steps + 1 or @is_over_after(result.path.size - 1)
 
   claim @is_foreseen_by(result, result.path.size - 1)
 
   var ahead = copy self, forecast = Forecast { path: [@pen.cell()] }
-  for steps in 0..pen.preview_steps {
+  for steps in 0..@lookahead.steps {
     invariant forecast.path.size == steps + 1
     invariant @is_foreseen_by(forecast, steps)
 

@@ -3,18 +3,19 @@ import extra/term_ui as ui
 import extra/tui { Frame }
 import ./app { App }
 import ./grid { Cell }
+import ./pen { Lookahead }
 import ./round { Round }
 import ./shapes { Patch, Target }
 import ./view
 
 pub data Game { app: App, session: ui.Session }
 
-pub fn Game.new(seed: u32 = 1) -> Game {
-  Game { app: App.new(seed), session: ui.Session.new((80, 24)) }
+pub fn Game.new(seed: u32 = 1, lookahead: Lookahead = :short) -> Game {
+  Game { app: App.new(seed, false, lookahead), session: ui.Session.new((80, 24)) }
 }
 
-pub fn Game.series(seed: u32) -> Game {
-  Game { app: App.new(seed, is_series: true), session: ui.Session.new((80, 24)) }
+pub fn Game.series(seed: u32, lookahead: Lookahead = :short) -> Game {
+  Game { app: App.new(seed, true, lookahead), session: ui.Session.new((80, 24)) }
 }
 
 pub fn Game.frame(edit self) -> Frame {
@@ -73,13 +74,14 @@ pub fn Game.finish(edit self) {
   }
 }
 
-// What a round really does in a second and a half with no keys. `path` starts at the pen's cell.
+// What a round really does with no keys, for the dots' length. `path` starts at the pen's cell.
 pub data Outcome { path: Set<Cell>, counted: Set<Target> = Set(), smeared: Set<Patch> = Set() }
 
 // Finds out by playing a copy of the round, so it shares nothing with the preview.
 pub fn left_alone(round: Round) -> Outcome {
   var later = copy round, outcome = Outcome { path: Set.of([round.pen.cell()]) }
-  for _ in 0..30 {
+  ticks = if round.lookahead is :long { 60 } else { 30 }
+  for _ in 0..ticks {
     var pen = copy later.pen
     (targets, patches) = (later.targets, later.patches)
     later.tick()

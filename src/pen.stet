@@ -3,7 +3,11 @@
 import ./grid { Cell, Dot, Rectangle }
 import ./pendulum { Offset, Pendulum, Push, Slide, reach }
 
-pub const preview_steps = pendulum.steps_per_second * 3 / 2
+// How far ahead of the pen the dots reach.
+pub table Lookahead | steps: Size {
+  short             | pendulum.steps_per_second * 3 / 2
+  long              | pendulum.steps_per_second * 3
+}
 
 pub type Axis = across | down
 
@@ -58,9 +62,8 @@ pub spec fn Pen.crosses(self, cells: [Cell], steps: Int) -> Bool {
   steps > 0 and (cells.has(@after(steps).cell()) or @crosses(cells, steps - 1))
 }
 
-// Returns the pen's cell now, and after each of the coming steps, as if the round couldn't end. New
-// targets and patches keep off all of these. The screen shows the part that's in `Round.forecast`.
-pub fn Pen.preview(self) -> List<Cell> {
+// Returns the pen's cell now, and after each of the coming steps, as if the round couldn't end.
+pub fn Pen.preview(self, preview_steps: Size) -> List<Cell> {
   claim result.size == preview_steps + 1
   claim every steps, cell in result { cell == @after(steps).cell() }
 

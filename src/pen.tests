@@ -9,11 +9,16 @@ test "the pendulums' reach covers the whole paper" {
 }
 
 test "the preview runs from the pen to where it will be in 1.5 seconds" {
-  preview = pen_at(-reach, -reach).preview()
+  preview = pen_at(-reach, -reach).preview(Lookahead.short.steps)
   expect preview.first() == Cell { column: 0, row: 0 }
 
   // That's 108 degrees of one swing and 72 of the other.
   expect preview.last() == Cell { column: 39, row: 7 }
+}
+
+test "the long preview runs on to where the pen will be in 3 seconds" {
+  // That's 216 degrees of one swing and 144 of the other.
+  expect pen_at(-reach, -reach).preview(Lookahead.long.steps).last() == Cell { column: 53, row: 18 }
 }
 
 test "each control acts on its own pendulum alone" {

@@ -4,6 +4,7 @@ import system { FakeDisk }
 import extra/tui { Color, Style }
 import ./game { Game, left_alone }
 import ./grid { Cell }
+import ./pen { Lookahead }
 import ./screen { Glyph, cells_showing, paper_shown, steering_keys }
 
 with Fs, Disk = FakeDisk.new()
@@ -38,7 +39,7 @@ fn Game.cells_with(edit self, char: Char) -> Set<Cell> {
 
 // The cells that the pen would go on to after this one, if the round didn't end there.
 fn Game.cells_beyond(self, column: grid.Column, row: grid.Row) -> Set<Cell> {
-  course = @app.round.pen.preview()
+  course = @app.round.course()
   end = course.find_last_where(cell => cell == Cell { column, row }) else panic("it's off course")
   expect end < course.size - 1
   Set.of(course[end + 1..])
@@ -145,11 +146,16 @@ fn Game.expect_promises_kept(edit self) {
   expect dots == outcome.path.difference(green)
 }
 
+// A little more than the dots' length.
+fn Game.ticks_in_sight(self) -> Int {
+  if @app.round.lookahead is :long { 62 } else { 32 }
+}
+
 // Whether the pen is on course for a patch that it may or may not reach before it dries.
 fn Game.is_racing_a_patch(self) -> Bool {
   @app.round.patches.any(patch => {
-    patch.dries_at <= @app.round.ticks + 32
-      and @app.round.pen.preview().any(cell => patch.covers(cell))
+    patch.dries_at <= @app.round.ticks + @ticks_in_sight()
+      and @app.round.course().any(cell => patch.covers(cell))
   })
 }
 
@@ -163,7 +169,7 @@ fn play_and_hold_to_promises(take game: Game, key_chance: F64) -> Game {
     if game.app.phase is not :playing { break }
     if rng.chance(0.01) or game.is_racing_a_patch() { game.expect_promises_kept() }
     latest.push_back(game)
-    if latest.size > 32 { _ = latest.pop_front() }
+    if latest.size > game.ticks_in_sight() { _ = latest.pop_front() }
     game.app.tick()
   }
 
@@ -177,16 +183,17 @@ fn play_and_hold_to_promises(take game: Game, key_chance: F64) -> Game {
 
 test "the preview keeps its promises, whatever was pressed before" (seed: u32) {
   set_time_limit(120s)
-  _ = play_and_hold_to_promises(Game.new(seed), 0.05)
+  _ = play_and_hold_to_promises(Game.new(seed, each(Lookahead.all)), 0.05)
 }
 
 // In each of these rounds, the pen stops just short of swinging into another cell.
 test "the preview keeps its promises as the pen comes to rest" {
   set_time_limit(120s)
-  expect play_and_hold_to_promises(Game.new(each(0, 9, 11)), 0.0).app.round.ending() == :at_rest
+  game = Game.new(each(0, 9, 11), each(Lookahead.all))
+  expect play_and_hold_to_promises(game, 0.0).app.round.ending() == :at_rest
 }
 
 test "the preview keeps its promises in a try, however that ends" (seed: u32) {
   set_time_limit(120s)
-  _ = play_and_hold_to_promises(Game.series(seed), 0.05)
+  _ = play_and_hold_to_promises(Game.series(seed, each(Lookahead.all)), 0.05)
 }

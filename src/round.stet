@@ -4,7 +4,7 @@ part forecast
 import random
 import ./grid { Cell }
 import ./paper { Paper }
-import ./pen { Control, Pen }
+import ./pen { Control, Lookahead, Pen }
 import ./pendulum { Notch, Offset, Pendulum, reach }
 import ./score { Score }
 import ./shapes { Patch, Target }
@@ -26,6 +26,7 @@ pub type Round {
   // A round with a goal is a try at a sheet, and has 60 seconds. One with none is a free round.
   pub readonly goal: Goal? = none,
   pub readonly pen: Pen,
+  pub readonly lookahead: Lookahead = :short,
   pub readonly paper: Paper = Paper.new(),
   pub readonly score: Score = Score.new(),
   pub readonly targets: List<Target> = [],
@@ -71,12 +72,12 @@ pub type Round {
   }
 
 // The same seed and the same controls at the same ticks give the same round.
-pub fn Round.new(seed: Int, goal: Goal? = none) -> Round {
-  claim result.goal == goal and result.steps_taken == 0
+pub fn Round.new(seed: Int, goal: Goal? = none, lookahead: Lookahead = :short) -> Round {
+  claim result.goal == goal and result.lookahead == lookahead and result.steps_taken == 0
   claim result.paper.ink == 600 and result.score == Score.new() and not result.is_over()
   claim result.targets.size == 5 and result.patches.is_empty()
   claim every target in result.targets {
-    every cell in target.cells { not result.pen.preview().has(cell) }
+    every cell in target.cells { not result.pen.preview(Lookahead.short.steps).has(cell) }
   }
 
   var rng = random.new(seed)
@@ -90,6 +91,8 @@ pub fn Round.new(seed: Int, goal: Goal? = none) -> Round {
     round.offer_target(shapes.random_target(edit round.rng))
   }
 
+  // This comes last, so that the first targets depend on the seed alone.
+  round.lookahead = lookahead
   round
 }
 
@@ -139,10 +142,12 @@ pub fn Round.needs_wider_swing(self) -> Bool {
   not @targets.any(target => target.cells.any(cell => span.covers(cell)))
 }
 
+// The pen's cells for the whole length of the dots. New targets and patches keep off all of these.
+// The screen shows the part that's in `Round.forecast`.
+pub fn Round.course(self) -> List<Cell> { @pen.preview(@lookahead.steps) }
+
 // Whether the cell is in the preview, or has been at any time since the last tick.
-spec fn Round.has_shown(self, cell: Cell) -> Bool {
-  @pen.preview().has(cell) or @previewed.has(cell)
-}
+spec fn Round.has_shown(self, cell: Cell) -> Bool { @course().has(cell) or @previewed.has(cell) }
 
 pub fn Round.apply(edit self, control: Control) {
   claim every cell: Cell {
@@ -159,7 +164,7 @@ pub fn Round.apply(edit self, control: Control) {
   }
 
   if @is_over() { return }
-  @previewed.extend(@pen.preview())
+  @previewed.extend(@course())
   @pen.apply(control)
 }
 
@@ -181,14 +186,14 @@ pub fn Round.tick(edit self) {
   }
 
   claim every target in @targets {
-    (old @targets).has(target) or every cell in target.cells { not @pen.preview().has(cell) }
+    (old @targets).has(target) or every cell in target.cells { not @course().has(cell) }
   }
 
   claim @is_over() or @ticks == old @ticks + 1
   claim if (old self).is_over() { identical(self, old self) }
 
   if @is_over() { return }
-  @previewed.extend(@pen.preview())
+  @previewed.extend(@course())
   @move_pen()
   if @is_over() { return }
 
@@ -213,7 +218,7 @@ fn Round.renew_targets_and_patches(edit self) {
   claim @ticks == old @ticks + 1
   claim every target in old @targets { @targets.has(target) }
   claim every target in @targets {
-    (old @targets).has(target) or every cell in target.cells { not @pen.preview().has(cell) }
+    (old @targets).has(target) or every cell in target.cells { not @course().has(cell) }
   }
 
   claim every patch in old @patches { @patches.has(patch) == (@ticks < patch.dries_at) }
@@ -223,7 +228,7 @@ fn Round.renew_targets_and_patches(edit self) {
         and every cell in patch.cells { not (old self).has_shown(cell) and not @has_shown(cell) })
   }
 
-  @previewed.extend(@pen.preview())
+  @previewed.extend(@course())
   @pass_time()
 
   // If a place doesn't suit, the next tick tries another.
@@ -416,9 +421,9 @@ fn Round.offer_target(edit self, target: Target) {
   claim identical(self, Round { ..old self, targets: @targets, targets_placed: @targets_placed })
   claim @targets == old @targets
     or (@targets == old @targets + [target]
-      and every cell in target.cells { not @pen.preview().has(cell) })
+      and every cell in target.cells { not @course().has(cell) })
 
-  preview = @pen.preview()
+  preview = @course()
   if target.cells.any(cell => @paper.is_inked(cell) or @is_taken(cell) or preview.has(cell)) {
     return
   }

@@ -36,7 +36,7 @@ test "a round ends if the pen comes to rest with ink to spare" {
 
 test "the pen inks just the cells that the preview showed" (seed: Int) {
   var round = Round.new(seed)
-  preview = round.pen.preview()
+  preview = round.course()
   for _ in 0..30 { round.tick() }
   expect Set.of(round.paper.marks.keys()) == Set.of(preview[1..])
 }
@@ -83,7 +83,7 @@ test "a target counts if the pen only clips it between two ticks" {
   pen = Pen { across: Pendulum.new(:top, -reach), down: Pendulum.new(:upper, -reach) }
   var round = Round { pen, rng: random.new(1) }, clipped = 0
   for _ in 0..60 {
-    path = round.pen.preview()[..=steps_per_tick]
+    path = round.course()[..=steps_per_tick]
     for cell in path {
       if cell.row == path[0].row or cell == path[steps_per_tick] or cell.column < 2 { continue }
 
@@ -117,7 +117,12 @@ test "the last drop of ink can still hit a target" {
 test "a round starts with five targets that are apart, and off the preview" (seed: Int) {
   round = Round.new(seed)
   cells = Set.of(round.targets.flat_map(target => target.cells))
-  expect cells.size == 15 and not cells.has_any(Set.of(round.pen.preview()))
+  expect cells.size == 15 and not cells.has_any(Set.of(round.course()))
+}
+
+test "a round starts the same way at either length of the dots" (seed: Int) {
+  (short, long) = (Round.new(seed), Round.new(seed, lookahead: :long))
+  expect long.targets == short.targets and long.pen == short.pen
 }
 
 // Three rows of two cells, in the way of `level_round`'s pen.
@@ -172,17 +177,17 @@ test "a patch that's never touched is there for exactly 15 seconds, and leaves n
 }
 
 test "patches keep appearing, and never where the preview has been" (seed: Int) {
-  var round = Round.new(seed), rng = random.new(seed), appeared = 0
+  var round = Round.new(seed, lookahead: each(Lookahead.all)), rng = random.new(seed), appeared = 0
   for _ in 0..10 * ticks_per_second {
-    var shown = round.pen.preview()
+    var shown = round.course()
     for _ in 0..rng.below(3) {
       round.apply(random_control(edit rng))
-      shown += round.pen.preview()
+      shown += round.course()
     }
 
     before = round.patches
     round.tick()
-    shown += round.pen.preview()
+    shown += round.course()
     for patch in round.patches {
       if before.has(patch) { continue }
       expect not patch.cells.any(cell => shown.has(cell))
@@ -216,7 +221,8 @@ test "until it ends, a try plays just as the free round does" (seed: Int) {
   set_time_limit(120s)
   var rng = random.new(seed)
   goal = rng.between(1, 14)
-  var free = Round.new(seed), timed = Round.new(seed, goal)
+  lookahead = each(Lookahead.all)
+  var free = Round.new(seed, none, lookahead), timed = Round.new(seed, goal, lookahead)
   while not timed.is_over() {
     expect (timed.pen, timed.paper, timed.score) == (free.pen, free.paper, free.score)
     expect timed.targets == free.targets and timed.patches == free.patches

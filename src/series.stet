@@ -1,4 +1,5 @@
 // A series of five sheets. It's just the tries that have ended, and all else follows from those.
+import ./pen { Lookahead }
 import ./pendulum { steps_per_second }
 import ./round { Goal, Round }
 
@@ -70,11 +71,11 @@ pub fn Series.next_sheet(self) -> Sheet {
 }
 
 // A fresh try at that sheet. The series numbered `seed` plays five rounds from that number on.
-pub fn Series.next_try(self, seed: u32) -> Round {
+pub fn Series.next_try(self, seed: u32, lookahead: Lookahead) -> Round {
   proved require not @is_over()
 
   sheet = @next_sheet()
-  Round.new(seed +% u32(sheet - 1), goal_of(sheet))
+  Round.new(seed +% u32(sheet - 1), goal_of(sheet), lookahead)
 }
 
 pub spec fn Series.is_waiting_for(self, round: Round) -> Bool {

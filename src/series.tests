@@ -1,5 +1,5 @@
 fn Series.play_with_no_keys(edit self, seed: u32) {
-  var round = @next_try(seed)
+  var round = @next_try(seed, :short)
   while not round.is_over() { round.tick() }
   @record(round)
 }
@@ -30,7 +30,7 @@ test "each sheet has its own goal and round, and the rounds' numbers wrap" {
   cleared = each(0..5)
   (seed, numbers) =
     each((7, [7, 8, 9, 10, 11]), (4_294_967_294, [4_294_967_294, 4_294_967_295, 0, 1, 2]))
-  (fresh, free) = (having_cleared(cleared).next_try(u32(seed)), Round.new(numbers[cleared]))
+  (fresh, free) = (having_cleared(cleared).next_try(u32(seed), :short), Round.new(numbers[cleared]))
   expect fresh.goal == [4, 6, 8, 11, 14][cleared]
   expect fresh.pen == free.pen and fresh.targets == free.targets
   expect fresh.paper == free.paper and fresh.score == free.score and fresh.seconds_left() == 60

@@ -13,7 +13,7 @@ test "nothing moves until Space is pressed, and then the pen follows the dots" {
   game.wait(200ms)
   expect game.screen() == first
 
-  destination = game.app.round.pen.preview().last()
+  destination = game.app.round.course().last()
   game.press(" ")
   game.wait(1.5s)
   expect game.app.round.pen.cell() == destination

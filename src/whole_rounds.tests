@@ -30,7 +30,7 @@ fn Onlooker.follow_tick(edit self, game: Round) {
   @pen = game.pen
 
   // A tick is 50 ms, which is the first four steps of the preview.
-  for cell in game.pen.preview()[1..=4] {
+  for cell in game.course()[1..=4] {
     if @inked.size == 600 or @pen.is_at_rest() { return }
     @pen = @pen.stepped()
     @inked.add(cell)
@@ -82,7 +82,7 @@ test "an onlooker agrees up to the very step at which the pen comes to rest" {
 
 // How good a preview looks: it should cross targets, and above all no patches.
 fn promise(game: Round, trial: Pen) -> Int {
-  preview = trial.preview()
+  preview = trial.preview(game.lookahead.steps)
   targets = game.targets.count(target => preview.any(cell => target.covers(cell)))
   patches = game.patches.count(patch => preview.any(cell => patch.covers(cell)))
   targets - 2 * patches
