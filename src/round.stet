@@ -41,6 +41,9 @@ pub type Round {
   // The cells of each preview that's been replaced since the last tick. The screen may still be
   // showing one of those, so a new patch has to avoid them as well as the current one.
   previewed: Set<Cell> = Set(),
+
+  // The furthest step that the dots had reached when their length was last switched.
+  shown_until: Size = 0,
   rng: random.Rng,
 }
   // Each target that has appeared is either still waiting, or has counted once.
@@ -146,8 +149,30 @@ pub fn Round.needs_wider_swing(self) -> Bool {
 // The screen shows the part that's in `Round.forecast`.
 pub fn Round.course(self) -> List<Cell> { @pen.preview(@lookahead.steps) }
 
-// Whether the cell is in the preview, or has been at any time since the last tick.
-spec fn Round.has_shown(self, cell: Cell) -> Bool { @course().has(cell) or @previewed.has(cell) }
+// Shortening the dots doesn't change where the pen is going, so new patches have to keep off as
+// much of that as the long ones showed.
+fn Round.shown_course(self) -> List<Cell> { @pen.preview(@steps_shown()) }
+
+fn Round.steps_shown(self) -> Size { max(@lookahead.steps, @shown_until - @steps_taken) }
+
+// Whether the cell is on the path that the preview has shown, or has been since the last tick.
+spec fn Round.has_shown(self, cell: Cell) -> Bool {
+  @course().has(cell) or @shown_course().has(cell) or @previewed.has(cell)
+}
+
+pub fn Round.switch_lookahead(edit self) {
+  claim every cell: Cell {
+    if (old self).has_shown(cell) { @has_shown(cell) }
+  }
+
+  // It takes no time, costs nothing and moves nothing.
+  claim identical(self, Round { ..old self, lookahead: @lookahead, shown_until: @shown_until })
+  claim if (old self).is_over() { identical(self, old self) } else { @lookahead != old @lookahead }
+
+  if @is_over() { return }
+  @shown_until = @steps_taken + @steps_shown()
+  @lookahead = if @lookahead is :short { :long } else { :short }
+}
 
 pub fn Round.apply(edit self, control: Control) {
   claim every cell: Cell {
@@ -164,7 +189,7 @@ pub fn Round.apply(edit self, control: Control) {
   }
 
   if @is_over() { return }
-  @previewed.extend(@course())
+  @previewed.extend(@shown_course())
   @pen.apply(control)
 }
 
@@ -193,7 +218,7 @@ pub fn Round.tick(edit self) {
   claim if (old self).is_over() { identical(self, old self) }
 
   if @is_over() { return }
-  @previewed.extend(@course())
+  @previewed.extend(@shown_course())
   @move_pen()
   if @is_over() { return }
 
@@ -228,7 +253,7 @@ fn Round.renew_targets_and_patches(edit self) {
         and every cell in patch.cells { not (old self).has_shown(cell) and not @has_shown(cell) })
   }
 
-  @previewed.extend(@course())
+  @previewed.extend(@shown_course())
   @pass_time()
 
   // If a place doesn't suit, the next tick tries another.

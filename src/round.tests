@@ -198,6 +198,25 @@ test "patches keep appearing, and never where the preview has been" (seed: Int) 
   expect 3 <= appeared <= 4
 }
 
+test "no patch appears where the long dots have been and the pen has yet to go" (seed: Int) {
+  var round = Round.new(seed), rng = random.new(seed), shown = List<Cell>()
+  for _ in 0..10 * ticks_per_second {
+    if rng.chance(0.1) {
+      round.switch_lookahead()
+      shown = round.course()
+      round.switch_lookahead()
+    }
+
+    before = round.patches
+    round.tick()
+    for patch in round.patches {
+      expect before.has(patch) or not patch.cells.any(cell => shown.has(cell))
+    }
+
+    shown.remove_range(0, min(4, shown.size))
+  }
+}
+
 test "patches appear at least 3 seconds apart, and seldom much more" {
   var round = Round.new(each(1..=3)), appeared_at = List<Size>()
   for _ in 0..60 * ticks_per_second {
@@ -231,6 +250,9 @@ test "until it ends, a try plays just as the free round does" (seed: Int) {
       control = random_control(edit rng)
       free.apply(control)
       timed.apply(control)
+    } else if rng.chance(0.01) {
+      free.switch_lookahead()
+      timed.switch_lookahead()
     } else {
       free.tick()
       timed.tick()
