@@ -78,6 +78,8 @@ pub fn App.apply(edit self, control: Control) {
   if @round.is_over() { end_round(edit @phase, edit @series, @round) }
 }
 
+pub fn App.switch_lookahead(edit self) { @round.switch_lookahead() }
+
 pub fn App.tick(edit self) {
   claim if old @phase is :playing { Round.tick.calls.size == 1 } else { identical(self, old self) }
   claim Round.apply never called

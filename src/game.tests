@@ -26,6 +26,8 @@ pub fn Game.screen(edit self) -> Text { @frame().text() }
 
 pub fn Game.help_line(edit self) -> Text { @screen().lines()[23].trim() }
 
+pub fn Game.expect_same_screen(edit self, take other: Game) { expect @screen() == other.screen() }
+
 pub fn Game.press(edit self, keys: Str) {
   @session.send_keys(keys)
   _ = @frame()

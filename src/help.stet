@@ -24,8 +24,8 @@ table wording(exit: Exit, is_series: Bool) -> Str {
 fn free_round_line(app: App) -> Text {
   match app.phase {
     :ready => "{aim}   Space start   Tab series   N new   Q quit"
-    :playing => steering
-    :paused => "Paused   Space resume   N new round   Q quit"
+    :playing => "{steering}   {other_dots(app)}"
+    :paused => "Paused   Space resume   {other_dots(app)}   N new round   Q quit"
     :over => match app.saving {
       :unsaved => "Enter save the drawing   N new round   Q quit"
       :saved(name) => "Saved as {name}   N new round   Q quit"
@@ -37,8 +37,8 @@ fn free_round_line(app: App) -> Text {
 fn series_line(app: App, played: Series, columns: Int) -> Text {
   start = match app.phase {
     :ready if not app.has_begun() => "{aim}   Space start   Tab free round"
-    :playing => return steering
-    :paused => "Paused   Space resume"
+    :playing => return "{steering}   {other_dots(app)}"
+    :paused => "Paused   Space resume   {other_dots(app)}"
     :ready | :over => {
       space = "Space {what_comes_next(app, played)}"
       match app.saving {
@@ -52,6 +52,10 @@ fn series_line(app: App, played: Series, columns: Int) -> Text {
   // A long file name or reason can leave no room for these two.
   whole = "{start}   N new   Q quit"
   if whole.char_count() <= columns { whole } else { start }
+}
+
+fn other_dots(app: App) -> Str {
+  if app.round.lookahead is :short { "L long dots" } else { "L short dots" }
 }
 
 fn what_comes_next(app: App, played: Series) -> Str {

@@ -108,7 +108,7 @@ fn explore(game: Game, depth: Int) {
   is_asking = before.screen().contains("lose this drawing?")
   (files, inked) = (copy Fs.files, game.app.round.paper.marks.size)
   is_at_stake = inked > 0 and not files.has("pendulums-{game.app.seed}.txt")
-  for key in ["q", "n", "y", " ", "\r", "w", "\x1by"] {
+  for key in ["q", "n", "y", " ", "\r", "w", "l", "\x1by"] {
     var after = copy before
     after.press(key)
     is_gone = after.session.has_quit() or after.app.round.paper.marks.size < inked
@@ -143,7 +143,7 @@ fn explore_series(game: Game, depth: Int) {
   files = copy Fs.files
   is_at_stake = game.drawings_held() > 0
     and files.all((_, bytes) => bytes.count(byte => byte == '\n') < 22 * game.drawings_held())
-  for key in ["q", "n", "y", " ", "\r", "\t"] {
+  for key in ["q", "n", "y", " ", "\r", "\t", "l"] {
     var after = copy before
     after.press(key)
     is_gone = after.drawings_held() < game.drawings_held()

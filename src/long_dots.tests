@@ -3,9 +3,76 @@ import crc
 import random
 import system { FakeDisk }
 import ./game { Game }
+import ./pen { Lookahead }
 import ./screen { steering_keys }
 
 with Fs, Disk = FakeDisk.new()
+
+test "while a round or a try runs or is paused, the help line offers the dots that L would bring" {
+  (keys, before, after) = each(
+    (" ", "Arrows push   A D S W slide the weights   Space pause", ""),
+    ("\t ", "Arrows push   A D S W slide the weights   Space pause", ""),
+    ("  ", "Paused   Space resume", "   N new round   Q quit"),
+    ("\t  ", "Paused   Space resume", "   N new   Q quit"),
+  )
+
+  var game = Game.new()
+  game.press(keys)
+  first = game.screen()
+  expect game.help_line() == "{before}   L long dots{after}"
+  game.press("l")
+  expect game.help_line() == "{before}   L short dots{after}"
+  expect game.screen().count("·") > first.count("·")
+  game.press("L")
+  expect game.screen() == first
+}
+
+test "the choice lasts through N, Tab and each new try" {
+  var game = Game.new(5)
+  game.press("ln\t")
+  game.expect_same_screen(Game.series(6, :long))
+  while game.app.series?.misses() == 0 {
+    game.play_with_no_keys()
+    game.press(" ")
+    expect game.app.phase is :ready and game.app.round.lookahead is :long
+  }
+
+  game.press("ny\t")
+  game.expect_same_screen(Game.new(11, :long))
+  game.press("ln")
+  game.expect_same_screen(Game.new(12))
+}
+
+test "L does nothing once a free round has ended" {
+  lookahead = each(Lookahead.all)
+  var game = Game.new(7, lookahead)
+  game.play_with_no_keys()
+  ended = copy game
+  game.press("l")
+  game.expect_same_screen(ended)
+  game.press("ny")
+  game.expect_same_screen(Game.new(8, lookahead))
+}
+
+test "L does nothing on the results" {
+  var game = Game.series(8)
+  for _ in 0..3 {
+    game.play_with_no_keys()
+    game.press(" ")
+  }
+
+  results = game.screen()
+  game.press("l")
+  expect game.screen() == results and results.contains("Series lost")
+  game.press("ny")
+  game.expect_same_screen(Game.series(13))
+}
+
+test "Ctrl-L and Alt-L aren't L" {
+  var game = Game.new()
+  game.press(each("\x0c", "\x1bl"))
+  game.expect_same_screen(Game.new())
+}
 
 // The checksums are of the files that the game saved before it had long dots.
 test "if L is never pressed, a round or a try saves the file that it always did" {

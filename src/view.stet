@@ -75,6 +75,7 @@ fn press(edit app: App, key: Key, mods: Mods) -> Bool {
   }
 
   if mods is not :plain { return false }
+  if key is :char('l') { app.switch_lookahead() }
   if app.phase is :playing {
     // Q is next to the keys for the weights, so a slip of the finger only pauses.
     if key is :char(' ') | :char('q') { app.pause() }

@@ -8,8 +8,6 @@ import ./whole_rounds { best_control }
 
 with Fs, Disk = FakeDisk.new()
 
-fn Game.expect_same_screen(edit self, take other: Game) { expect @screen() == other.screen() }
-
 test "Tab switches between a free round and a series, until either has begun" {
   var game = Game.new(6)
   expect game.help_line().ends_with("Space start   Tab series   N new   Q quit")
@@ -202,7 +200,7 @@ test "in a running try N does nothing, and Q only pauses, which stops the time" 
   game.wait(1s)
   game.press("q")
   game.wait(2s)
-  expect game.help_line() == "Paused   Space resume   N new   Q quit"
+  expect game.help_line() == "Paused   Space resume   L long dots   N new   Q quit"
   expect game.app.seed == 6 and game.standing().contains("Seconds left 59")
 }
 

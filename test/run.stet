@@ -35,7 +35,9 @@ fn main() {
   terminal.add("\t".bytes)
   wait_for(terminal, edit screen, "Tab series")
   terminal.add(" ".bytes)
-  wait_for(terminal, edit screen, "Space pause")
+  wait_for(terminal, edit screen, "Space pause   L long dots")
+  terminal.add("l".bytes)
+  wait_for(terminal, edit screen, "L short dots")
   terminal.add("qq".bytes)
   wait_for(terminal, edit screen, "Quit, and lose this drawing?")
   terminal.add("y".bytes)
