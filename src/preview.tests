@@ -131,6 +131,86 @@ test "the dots stop where the time will run out, and a target beyond them is yel
   expect game.standing() == "Targets 3 of 4, Seconds left 0, Misses 1 of 3, Total 0"
 }
 
+fn Game.expect_dots_end_at(edit self, column: grid.Column, row: grid.Row) {
+  expect @app.round.forecast().path.last() == Cell { column, row }
+  @expect_promises_kept()
+}
+
+fn Game.shows_color(edit self, color: Color) -> Bool {
+  paper_shown(@frame()).any((_, glyph) => glyph.style.color == color)
+}
+
+test "before the start, L lengthens the dots, and the targets that they turn green count" {
+  var game = Game.new(13)
+  expect game.glyph_at(56, 18).char == '◆' and not game.shows_color(:green)
+  game.expect_dots_end_at(29, 15)
+  game.press("L")
+  game.expect_dots_end_at(4, 8)
+  expect game.target_color(18, 13) == :green and game.target_color(10, 11) == :green
+
+  game.press(" ")
+  game.wait(3s)
+  expect game.screen().contains("Score         300") and game.help_line().contains("L short dots")
+}
+
+test "in a pause, L shows more at once, and a second L brings back the first screen" {
+  var game = with_no_keys(6, 16s)
+  game.press(" ")
+  first = game.frame().runs()
+  game.expect_dots_end_at(29, 14)
+  expect not game.shows_color(:green) and not game.shows_color(:red)
+  game.press("l")
+  expect game.glyph_at(41, 16).style.color == :red and game.target_color(45, 12) == :green
+  game.wait(200ms)
+  expect game.help_line().starts_with("Paused")
+  game.press("l")
+  expect game.frame().runs() == first
+}
+
+test "the long dots go over a patch that will have dried, though it hasn't begun to fade" {
+  var game = with_no_keys(29, 22s)
+  game.press("l")
+  game.expect_dots_end_at(46, 13)
+  expect game.glyph_at(48, 12) == Glyph { char: '≈', style: Style { color: :cyan } }
+  expect game.glyph_at(46, 12).char == '·'
+}
+
+test "the long dots stop at the target that will clear the sheet" {
+  var game = Game.series(54), free = with_no_keys(54, 26s)
+  game.press(" ")
+  game.wait(26s)
+  game.press("l")
+  free.press("l")
+  game.expect_dots_end_at(39, 11)
+  expect game.target_color(38, 11) == :green
+  expect game.target_color(23, 7) == :yellow and free.target_color(23, 7) == :green
+
+  game.wait(3s)
+  expect game.screen().contains(" Cleared: 1,056 points, 4 targets, 4 smears ")
+}
+
+test "after L, N and Tab bring the usual five targets, even on the long dots" {
+  var game = Game.new(6), usual = Game.new(7)
+  for (keys, label) in [("ln", " round 7 "), ("\t", " series 7, ")] {
+    game.press(keys)
+    expect game.screen().contains(label) and game.cells_with('o') == usual.cells_with('o')
+    game.expect_dots_end_at(37, 17)
+    expect game.target_color(17, 9) == :green
+  }
+}
+
+test "L does nothing once a try has ended, and at a question only takes that away" {
+  var game = Game.series(6)
+  game.play_with_no_keys()
+  game.press("l ")
+  game.expect_dots_end_at(15, 7)
+  waiting = game.screen()
+  game.press("q")
+  expect game.help_line().starts_with("Quit, and lose these drawings?")
+  game.press("l")
+  expect game.screen() == waiting and waiting.contains("sheet 2 of 5")
+}
+
 // Holds the screen to what happens if no key is pressed from now on.
 fn Game.expect_promises_kept(edit self) {
   shown = paper_shown(@frame())
@@ -166,6 +246,7 @@ fn play_and_hold_to_promises(take game: Game, key_chance: F64) -> Game {
   game.press(" ")
   while game.app.phase is :playing {
     if rng.chance(key_chance) { game.press(steering_keys[rng.below(steering_keys.size)]) }
+    if rng.chance(key_chance / 5.0) { game.press("l") }
     if game.app.phase is not :playing { break }
     if rng.chance(0.01) or game.is_racing_a_patch() { game.expect_promises_kept() }
     latest.push_back(game)

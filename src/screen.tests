@@ -90,13 +90,13 @@ fn expect_paper_shows(frame: Frame, round: Round, over_ink: Map<Cell, Glyph>) {
 pub const steering_keys: List<Text> = ["\x1b[A", "\x1b[B", "\x1b[C", "\x1b[D", "a", "d", "s", "w"]
 
 // Plays a round with a random key about every half second, and passes on each new screen.
-fn watch_round(seed: u32, look: fn(Frame, Round)) {
+fn watch_round(seed: u32, keys: [Text], look: fn(Frame, Round)) {
   var game = Game.new(seed), rng = random.new(seed)
   game.press(" ")
   look(game.frame(), game.app.round)
   while game.app.phase is :playing {
     if rng.chance(0.1) {
-      game.session.send_keys(steering_keys[rng.below(steering_keys.size)])
+      game.session.send_keys(keys[rng.below(keys.size)])
       look(game.frame(), game.app.round)
     }
 
@@ -108,7 +108,7 @@ fn watch_round(seed: u32, look: fn(Frame, Round)) {
 test "the paper shows the round and nothing else, after every key and tick" {
   set_time_limit(120s)
   var seen = Set<Text>()
-  watch_round(each(1, 2), (frame, round) => {
+  watch_round(each(1, 2), each(steering_keys, steering_keys + ["l"]), (frame, round) => {
     over_ink = expected_over_ink(round)
     expect_paper_shows(frame, round, over_ink)
     for _, glyph in over_ink { seen.add("{glyph.char} {glyph.style.color}") }
@@ -149,7 +149,7 @@ fn Glyph.is_wet(self) -> Bool { @char is '≈' | '~' | '!' }
 test "by the screen alone, the pen keeps to the dots, and new patches keep off them" {
   set_time_limit(120s)
   var course = Set<Cell>(), dots = Set<Cell>(), wet = Set<Cell>(), newly_wet = 0
-  watch_round(each(3, 4), (frame, _) => {
+  watch_round(each(3, 4), steering_keys, (frame, _) => {
     shown = paper_shown(frame)
     course_now = cells_showing(shown, glyph => glyph.is_on_course())
     wet_now = cells_showing(shown, glyph => glyph.is_wet())
@@ -210,7 +210,7 @@ fn expect_pendulum_shows(shown: Map<Cell, Glyph>, top: grid.Row, swinging: Pendu
 test "the panel shows the score, the ink and both pendulums, after every key and tick" {
   set_time_limit(120s)
   var best = 0
-  watch_round(each(1, 2), (frame, round) => {
+  watch_round(each(1, 2), steering_keys, (frame, round) => {
     shown = panel_shown(frame)
     (score, ink) = (round.score, round.paper.ink)
     expect panel_line(shown, 0) == "Score" + score.points.with_commas().pad_start(12)
