@@ -165,6 +165,8 @@ pub fn Round.switch_lookahead(edit self) {
     if (old self).has_shown(cell) { @has_shown(cell) }
   }
 
+  claim @steps_shown() >= max((old self).steps_shown(), (old @lookahead).steps)
+
   // It takes no time, costs nothing and moves nothing.
   claim identical(self, Round { ..old self, lookahead: @lookahead, shown_until: @shown_until })
   claim if (old self).is_over() { identical(self, old self) } else { @lookahead != old @lookahead }
@@ -199,6 +201,10 @@ pub fn Round.tick(edit self) {
     (old @patches).has(patch)
       or every cell in patch.cells { not (old self).has_shown(cell) and not @has_shown(cell) }
   }
+
+  // What has been shown stays shown until the pen has passed it.
+  claim @steps_taken + @steps_shown() >= old @steps_taken + (old self).steps_shown()
+  claim @lookahead == old @lookahead
 
   // The pen takes a whole tick's steps, or those that are left of the round.
   claim any steps in 0..=steps_per_tick {

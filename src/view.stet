@@ -68,6 +68,13 @@ fn press(edit app: App, key: Key, mods: Mods) -> Bool {
     result and ui.quit never called and (old app).has_only_dropped_question(app)
   }
 
+  // L switches the dots, unless it answers a question or the round has ended. No other key does.
+  claim (app.round.lookahead != old app.round.lookahead)
+    == (key == :char('l')
+      and mods == :plain
+      and old app.question is none
+      and old app.phase is not :over)
+
   if key is :char('c') and mods is :ctrl { return false }
   if app.question.take() is some(exit) {
     if key is :char('y') and mods is :plain { leave(edit app, exit) }
