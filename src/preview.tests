@@ -262,9 +262,12 @@ fn play_and_hold_to_promises(take game: Game, key_chance: F64) -> Game {
   game
 }
 
-test "the preview keeps its promises, whatever was pressed before" (seed: u32) {
+test "the preview keeps its promises, whatever was pressed before" (
+  seed: u32,
+  lookahead: Lookahead,
+) {
   set_time_limit(120s)
-  _ = play_and_hold_to_promises(Game.new(seed, each(Lookahead.all)), 0.05)
+  _ = play_and_hold_to_promises(Game.new(seed, lookahead), 0.05)
 }
 
 // In each of these rounds, the pen stops just short of swinging into another cell.
@@ -274,7 +277,10 @@ test "the preview keeps its promises as the pen comes to rest" {
   expect play_and_hold_to_promises(game, 0.0).app.round.ending() == :at_rest
 }
 
-test "the preview keeps its promises in a try, however that ends" (seed: u32) {
+test "the preview keeps its promises in a try, however that ends" (
+  seed: u32,
+  lookahead: Lookahead,
+) {
   set_time_limit(120s)
-  _ = play_and_hold_to_promises(Game.series(seed, each(Lookahead.all)), 0.05)
+  _ = play_and_hold_to_promises(Game.series(seed, lookahead), 0.05)
 }
