@@ -1,0 +1,30 @@
+# Reviews
+
+## 2027-01-07, at 7747ca0
+I found one bug, a small one, and no panic, wrong score or overwritten file.
+
+### Bug: after L, L and Tab, a patch can appear on the path that the long dots showed
+- **Input.** Run `tmp/main --seed 58`. Press L, and the dots pass through (38, 10) to (43, 9). Press L again, then Tab, Tab and Space, and nothing more.
+- **Right answer.** No patch appears on those cells before the pen has passed them. SPEC.md says that one "never appears on the path already shown in the preview", and rule 3 in NOTES.md adds "even if I've since shortened the dots". After the two Tabs it's the same round, with the same screen and the same path. Without them, the path stays clear.
+- **What it did.** At the first tick a patch appears around (40, 9), over seven of the cells that were shown. The pen smears it, and at 3 s has 542 drops, where it has 550 without the Tabs.
+- **How often.** In 92 of rounds 0 to 999, at the first tick alone. One Tab does it too: L, L, Tab and Space put the same patch in series 58, whose first sheet has the same path.
+
+### For the owner to decide
+NOTES.md allows each of these, but a player could be hurt by it.
+1. **A folder that can't be written loses the whole series.** There's no warning until the first save, and no way to save elsewhere. I removed the folder during series 6, and Enter failed even once it had been made again. Should a failed save offer another place?
+2. **One Space too many puts off saving the earlier tries.** Clear sheet 1 of series 6 and press Space three times. Sheet 2 is now paused, Enter does nothing, and sheet 1 can't be saved until this try has been played to its end. Space starts a try even in a window that's too small to show it. Should Enter save the ended tries in a pause too?
+3. **Ctrl-C or closing the terminal drops every unsaved try,** without a question. That can be seven drawings. Should they be saved on the way out?
+4. **A patch can appear on dots that a push or a slide has only just replaced.** With random keys, 146 of 96,316 patches did so within a quarter of a second. The pen isn't going there any more, but SPEC.md and rule 3 make no exception. Should they say so?
+5. **A target's corner can be crossed without counting.** In round 47, with no keys, the exact curve passes through (27, 2) at 5.4 s, which is a cell of the target at (28, 2). No dot lands there, and the target is yellow. Is that still what SPEC.md's "even between ticks" should mean?
+
+### What I tried
+- **The built game on a terminal.** The ticket's cases 1, 6 and 7. Saving before and after a second try, a timed try (60.0 s), Ctrl-Z, windows from 1 by 1 to 300 by 100, pasted text, invalid bytes, 1,001 Ls at once, bad arguments and the largest number.
+- **Saving while a sheet waits.** Three games at once, over names taken by a link, a broken link, a folder and a pipe. Also a locked folder, a removed one, and a limit on a file's size.
+- **1,500 rounds and tries with random pushes, slides and Ls,** through a caller of the rules. Each of the 826,971 previews that no key cut short came true: its last cell and step, its green targets and its number of smears. No patch appeared on a shown path that the pen was still following.
+
+### Gaps in the proofs
+I made these four slips together in a copy, and `stet prove` still passed. The committed code has none of them. README.md no longer calls these things proved.
+- `Round.course` always gives the short dots, so a new target can appear on the long ones. **`stet test` passes with this slip too,** though it would break the ticket's first "must hold".
+- `App.has_begun` leaves out a round that's running or paused, so Q quits a paused one without asking. The tests catch this.
+- L also slides a weight.
+- A series' file holds only its first try.
