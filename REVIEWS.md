@@ -28,3 +28,17 @@ I made these four slips together in a copy, and `stet prove` still passed. The c
 - `App.has_begun` leaves out a round that's running or paused, so Q quits a paused one without asking. The tests catch this.
 - L also slides a weight.
 - A series' file holds only its first try.
+
+## 2027-01-07, a second review, at 351f3d0
+I found no new bug. The code hasn't changed since the review above, so its bug and its five questions are still open.
+
+### For the owner to decide
+6. **A try runs on, unseen, while the terminal is frozen,** as on a stalled remote connection. I started series 8 and held up the terminal's output for 62 seconds. The next screen said "Out of time" and "Misses 1 of 3". The game does pause when the window is too small to show it. Should it pause here too? In such a stall Ctrl-C doesn't end the game either, until the output flows again.
+
+### What I tried
+- **Twelve whole series on the built game,** 50 tries in all, with random keys and a window that shrank and came back. I saved after each try. Every file matched the drawings and captions on the screen, and the totals and the ink added up. Two of the series ran past the largest round number.
+- **400 series steered by a simple bot,** through a caller of the rules, half at each length of the dots. It won 109. Each ended when it should, with the right total and a character in its text for each drop used. A missing target never waited more than 1.3 s for a new one, and patches came at most 3.4 s apart. The hint to swing wider never showed along with a green target.
+- **The clock.** It kept time under held keys, a flood of keys, constant resizing and a window of 480 by 135. It stopped for SIGSTOP, and for Ctrl-Z followed by `bg` or a resize.
+- **Other terminals and keys.** NO_COLOR, several values of TERM, no window size, the keypad's Enter, the arrows' other codes, cut-off escape sequences, Ctrl-S, four signals, a closed terminal, and pipes in and out. A paste whose end never arrives swallows every later key, even Ctrl-C, but I could only make one by hand.
+- **Saving.** In a folder that was renamed during play, reached through a link, or named with invalid bytes, and past 5,000 taken names. Enter with Q, N or Ctrl-C straight after it still saved.
+- **Faults forced into a save.** A kill midway left only a hidden temporary file, which the next save of that name removed. Saving worked with no hard links, and a retry worked after a read-only, full, stale or forbidden disk. When the disk refused every sync as invalid, the game rightly said "Not saved", but that long reason cut the help line off at "Space next shee".
