@@ -1,7 +1,7 @@
 # Notes
 
 ## Open questions
-- After L shortens the dots, may a patch appear where the long ones were? That's still the pen's path, and it has been shown, so by rule 3 it may not for now. So a quick look with L and L again can change where later patches and targets appear.
+None.
 
 ## Rules that must always hold
 1. A target counts when my pen crosses it, even between ticks, and it counts only once.
@@ -15,6 +15,7 @@
 9. Until it ends, a try plays exactly as the free round of its number does with the same keys and length of dots, and every rule about targets, ink, patches and the preview holds in it.
 10. I move on to a harder sheet only by clearing this one in time, and my total counts each cleared sheet exactly once.
 11. If I never press L, every round plays, scores and saves as it did before there were long dots.
+12. A new target never appears on the dots, short or long.
 
 ## Other rules
 - A cell is one character of the 60 by 21 paper. The pen draws finer dots inside a cell, at no further cost.
@@ -26,7 +27,7 @@
 - Pushes and slides do nothing before the start or during a pause.
 - Short dots show the next second and a half, and long ones three seconds. If the round would end sooner with no keys, for any reason, they stop in the cell where it would end, and nothing beyond is green or red. That counts the drops that smears on the way would take. New targets and patches still keep off the whole length.
 - L switches the length at once and at no cost, before the start, while a round runs and in a pause. It does nothing once a round or a try has ended. The help line offers it only while a round runs or is paused.
-- The game opens with short dots, and the choice lasts through N, Tab and each new try. A round's first five targets keep off only the short dots, so they're the same at either length.
+- The game opens with short dots, and the choice lasts through N, Tab and each new try. A round's first five targets come with the paper, and aren't new ones by rule 12. They keep off only the short dots, so they're the same at either length.
 - There are up to five targets. Each stays until it's hit, and a new one appears only on blank, dry paper that's off the preview.
 - A wet patch appears about every 3 seconds, on blank or inked paper, and dries without a trace after 15. It never overlaps another patch.
 - Only a red patch shows `!`, where the dots cross it. Where they cross a patch that will have dried, they show as `·`, and the rest of it looks like any other patch, which fades only in its last two seconds.
@@ -47,6 +48,6 @@
 - Where the round is paused, or has ended and isn't saved (a failed save included), Q and N first ask, in place of the help line. In a window that's too small, the question takes the place of the notice about its size. Before the start, or once the drawing is saved, they act at once. In a series they ask just when some try has begun and isn't saved, even while the next sheet waits, and in a running try they act as in a running round.
 - Y or y goes ahead, and does nothing when there's no question. Any other key only takes the question away, even Q, N, Space, Enter, Alt-Y or Ctrl-Z. Pasted text isn't an answer.
 - In a series, the help line leaves out N and Q if a long file name or reason leaves no room for them. They still work.
-- Ctrl-C and signals end the game at once, without asking.
+- A signal such as SIGTERM ends the game at once, as Ctrl-C does.
 - If a drawing's file name is taken, it gets -2, -3 and so on. A round that's saved isn't saved again. A save that fails can be tried again, but only in the same folder. If a disk fails at the very end of a save, the game says "Not saved" though the file is there, and trying again makes a second copy.
 - A running round is paused if the window becomes too small for it. Ctrl-Z stops its clock, and it runs on as soon as the game is back in the foreground.

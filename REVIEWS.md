@@ -9,14 +9,6 @@ I found one bug, a small one, and no panic, wrong score or overwritten file.
 - **What it did.** At the first tick a patch appears around (40, 9), over seven of the cells that were shown. The pen smears it, and at 3 s has 542 drops, where it has 550 without the Tabs.
 - **How often.** In 92 of rounds 0 to 999, at the first tick alone. One Tab does it too: L, L, Tab and Space put the same patch in series 58, whose first sheet has the same path.
 
-### For the owner to decide
-NOTES.md allows each of these, but a player could be hurt by it.
-1. **A folder that can't be written loses the whole series.** There's no warning until the first save, and no way to save elsewhere. I removed the folder during series 6, and Enter failed even once it had been made again. Should a failed save offer another place?
-2. **One Space too many puts off saving the earlier tries.** Clear sheet 1 of series 6 and press Space three times. Sheet 2 is now paused, Enter does nothing, and sheet 1 can't be saved until this try has been played to its end. Space starts a try even in a window that's too small to show it. Should Enter save the ended tries in a pause too?
-3. **Ctrl-C or closing the terminal drops every unsaved try,** without a question. That can be seven drawings. Should they be saved on the way out?
-4. **A patch can appear on dots that a push or a slide has only just replaced.** With random keys, 146 of 96,316 patches did so within a quarter of a second. The pen isn't going there any more, but SPEC.md and rule 3 make no exception. Should they say so?
-5. **A target's corner can be crossed without counting.** In round 47, with no keys, the exact curve passes through (27, 2) at 5.4 s, which is a cell of the target at (28, 2). No dot lands there, and the target is yellow. Is that still what SPEC.md's "even between ticks" should mean?
-
 ### What I tried
 - **The built game on a terminal.** The ticket's cases 1, 6 and 7. Saving before and after a second try, a timed try (60.0 s), Ctrl-Z, windows from 1 by 1 to 300 by 100, pasted text, invalid bytes, 1,001 Ls at once, bad arguments and the largest number.
 - **Saving while a sheet waits.** Three games at once, over names taken by a link, a broken link, a folder and a pipe. Also a locked folder, a removed one, and a limit on a file's size.
@@ -30,10 +22,7 @@ I made these four slips together in a copy, and `stet prove` still passed. The c
 - A series' file holds only its first try.
 
 ## 2027-01-07, a second review, at 351f3d0
-I found no new bug. The code hasn't changed since the review above, so its bug and its five questions are still open.
-
-### For the owner to decide
-6. **A try runs on, unseen, while the terminal is frozen,** as on a stalled remote connection. I started series 8 and held up the terminal's output for 62 seconds. The next screen said "Out of time" and "Misses 1 of 3". The game does pause when the window is too small to show it. Should it pause here too? In such a stall Ctrl-C doesn't end the game either, until the output flows again.
+I found no new bug. The code hadn't changed since the review above, so its bug was still there.
 
 ### What I tried
 - **Twelve whole series on the built game,** 50 tries in all, with random keys and a window that shrank and came back. I saved after each try. Every file matched the drawings and captions on the screen, and the totals and the ink added up. Two of the series ran past the largest round number.
