@@ -3,8 +3,10 @@ import crc
 import random
 import system { FakeDisk }
 import ./game { Game }
+import ./grid { Cell }
 import ./pen { Lookahead }
 import ./screen { steering_keys }
+import ./shapes { Patch }
 
 with Fs, Disk = FakeDisk.new()
 
@@ -72,6 +74,59 @@ test "Ctrl-L and Alt-L aren't L" {
   var game = Game.new()
   game.press(each("\x0c", "\x1bl"))
   game.expect_same_screen(Game.new())
+}
+
+fn middle_of(patch: Patch) -> Cell {
+  patch.cells.filter(cell => cell.row == patch.cells[0].row + 1)[3]
+}
+
+// Plays the first 3 seconds, and returns the tick at which the first patch appeared, and where.
+fn Game.watch_first_patch(edit self) -> (Int, Cell) {
+  @press(" ")
+  while @app.round.patches.is_empty() { @app.tick() }
+  first = (@app.round.ticks, middle_of(@app.round.patches[0]))
+  while @app.round.ticks < 60 { @app.tick() }
+  first
+}
+
+test "after Tab, patches still keep off what the long dots showed" {
+  (start, keys) = each(
+    (Game.new(58), "ll"),
+    (Game.new(58), "ll\t\t"),
+    (Game.new(58), "l\tl\t"),
+    (Game.series(58), "ll\t"),
+  )
+
+  var game = copy start
+  game.press(keys)
+  expect game.watch_first_patch() == (4, Cell { column: 44, row: 18 })
+  expect game.app.round.score.smears == 0
+  while game.app.phase is :playing { game.app.tick() }
+  expect game.screen().contains(" The pen has stopped: 600 points, 4 targets, 6 smears ")
+}
+
+test "a sheet that Tab brings up after L and L isn't spoiled by a patch on that path" {
+  var game = Game.new(58)
+  game.press("ll\t")
+  game.play_with_no_keys()
+  expect game.screen().contains(" Cleared: 1,098 points, 4 targets, 4 smears ")
+}
+
+test "a patch may appear beyond the short dots, if long ones weren't shown on this paper" {
+  (seed, keys) = each((58, "\t\t"), (57, "lln"))
+  var game = Game.new(u32(seed))
+  game.press(keys)
+  expect game.watch_first_patch() == (1, Cell { column: 40, row: 9 })
+  expect game.app.round.score.smears == 1
+}
+
+test "a new try is fresh paper, where the last try's long dots don't count" {
+  var game = Game.series(58)
+  game.press("ll ssssaaaa")
+  while game.app.phase is :playing { game.app.tick() }
+  game.press(" ")
+  expect game.screen().contains("sheet 1 of 5")
+  expect game.watch_first_patch() == (1, Cell { column: 40, row: 9 })
 }
 
 // The checksums are of the files that the game saved before it had long dots.
