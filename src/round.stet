@@ -160,6 +160,13 @@ spec fn Round.has_shown(self, cell: Cell) -> Bool {
   @course().has(cell) or @shown_course().has(cell) or @previewed.has(cell)
 }
 
+// The pen is on the same path, and all of that which the dots have shown still counts as shown.
+pub spec fn Round.is_remembered_by(self, later: Round) -> Bool {
+  later.pen == @pen
+    and later.steps_shown() >= @steps_shown()
+    and identical(later.previewed, @previewed)
+}
+
 pub fn Round.switch_lookahead(edit self) {
   claim every cell: Cell {
     if (old self).has_shown(cell) { @has_shown(cell) }

@@ -75,6 +75,12 @@ fn press(edit app: App, key: Key, mods: Mods) -> Bool {
       and old app.question is none
       and old app.phase is not :over)
 
+  // Until a round ends, a key that neither steers nor leaves it never lets a patch onto the path
+  // that the dots have shown.
+  claim if old app.phase is not :over and control_for(key) is none {
+    key == :char('n') or is_yes or (old app.round).is_remembered_by(app.round)
+  }
+
   if key is :char('c') and mods is :ctrl { return false }
   if app.question.take() is some(exit) {
     if key is :char('y') and mods is :plain { leave(edit app, exit) }
