@@ -6,7 +6,7 @@ None.
 ## Rules that must always hold
 1. A target counts when my pen crosses it, even between ticks, and it counts only once.
 2. Each newly inked cell costs me exactly one drop. Going over old ink is free, and I never draw with ink that I don't have.
-3. A new wet patch never appears on the path that the preview has shown me, even if I've since shortened the dots.
+3. A new wet patch never appears on the path that the dots have shown me on this paper, and that I haven't steered away from, whatever I've done with L and Tab.
 4. The preview tells the truth: if I press nothing, the pen goes exactly there, to every dot that it shows.
 5. The pen never jumps and never leaves the paper, whatever I press.
 6. The file that I save holds my drawing and my score, and saving never overwrites another file.
@@ -38,7 +38,7 @@ None.
 - The round ends as the last drop is used, and that drop can still hit a target.
 - Until a round or a try ends, even before its start or in a pause, the bottom border says "Swing wider: push the way the pen is going" just when no target has a cell in the rectangle of cells that the two swings span at their present widths.
 - N goes on to the next round number, or to the series numbered five higher. Series 7 plays rounds 7 to 11. All these numbers wrap to 0 after 4,294,967,295.
-- Tab switches between a free round and a series of the same number, but only before the round or the series' first try has begun. That includes one that N has just brought up.
+- Tab switches between a free round and a series of the same number, but only before the round or the series' first try has begun. That includes one that N has just brought up. It keeps the paper, so what the dots showed before it still counts as shown. N and each new try bring fresh paper, where only their own dots count.
 - Each try starts on clean paper with 600 drops, no points and no streak, and waits for Space. A pause stops its 60 seconds.
 - A try is cleared, and ends, at the very step that meets its goal, even with the last drop or on the last step. Its caption begins with the first that applies of "Cleared", "Out of ink", "The pen has stopped" and "Out of time".
 - The score, the misses and the total take in a try as soon as it ends. The sheet's number changes only when Space brings up the next one. The seconds left are rounded up.

@@ -27,9 +27,9 @@ pub type App {
   claim (@phase is :over) == @round.is_over()
 
   // There's nothing to lose before the start, and nothing is drawn while it counts as saved.
-  claim if @phase is :ready { @round.paper.ink == 600 }
+  claim if @phase is :ready { @round.is_untouched() }
   claim if @saving is :saved(_) {
-    @phase is :over or (@phase is :ready and @series is not none)
+    @phase is :over or (@phase is :ready and @series is some(played) and played.tries.size > 0)
   }
 
   // A free round has no goal, and a try that hasn't ended has that of its series' next sheet.
@@ -212,9 +212,10 @@ pub fn App.start_another(edit self) {
   }
 }
 
-// Swaps a free round for the series of the same number, or back, unless it has begun.
+// Swaps a free round for the series of the same number, or back, unless it has begun. That series'
+// first try is this very round with a goal, so it keeps what its dots have shown.
 pub fn App.switch_mode(edit self) {
-  if not @has_begun() {
-    self = App.new(@seed, is_series: @series is none, lookahead: @round.lookahead)
-  }
+  if @has_begun() { return }
+  @series = if @series is none { Series.new() } else { none }
+  @round.set_goal(@series?.next_goal())
 }

@@ -104,6 +104,17 @@ fn starting_offset(edit rng: random.Rng) -> Offset {
   if rng.chance(0.5) { distance } else { -distance }
 }
 
+// Turns a free round into a try, or back, on the same paper.
+pub fn Round.set_goal(edit self, goal: Goal?) {
+  proved require @is_untouched()
+
+  @goal = goal
+}
+
+pub spec fn Round.is_untouched(self) -> Bool {
+  @steps_taken == 0 and @score.hits == 0 and @paper.ink == 600
+}
+
 pub fn Round.ending(self) -> Ending? {
   if @is_cleared() { return :cleared }
   if @paper.ink == 0 { return :out_of_ink }

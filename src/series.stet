@@ -70,12 +70,17 @@ pub fn Series.next_sheet(self) -> Sheet {
   @sheets_cleared() + 1
 }
 
+pub fn Series.next_goal(self) -> Goal {
+  proved require not @is_over()
+
+  goal_of(@next_sheet())
+}
+
 // A fresh try at that sheet. The series numbered `seed` plays five rounds from that number on.
 pub fn Series.next_try(self, seed: u32, lookahead: Lookahead) -> Round {
   proved require not @is_over()
 
-  sheet = @next_sheet()
-  Round.new(seed +% u32(sheet - 1), goal_of(sheet), lookahead)
+  Round.new(seed +% u32(@next_sheet() - 1), @next_goal(), lookahead)
 }
 
 pub spec fn Series.is_waiting_for(self, round: Round) -> Bool {
