@@ -1,0 +1,82 @@
+// Enter, while a later try of a series is paused.
+import io
+import system { FakeDisk }
+import ./game { Game }
+
+with Fs, Disk = FakeDisk.new()
+
+const quit_question = "Quit, and lose these drawings?   Y yes   any other key no"
+const new_question = "Start a new series, and lose these drawings?   Y yes   any other key no"
+
+fn first_sheet_cleared() -> Game {
+  var game = Game.series(6)
+  game.play_with_no_keys()
+  game
+}
+
+// Presses Q and N, and takes each question away again.
+fn Game.expect_leaving_asks(edit self) {
+  for (key, question) in [("q", quit_question), ("n", new_question)] {
+    @press(key)
+    expect @help_line() == question
+    @press("x")
+  }
+}
+
+test "Enter saves the tries that have ended, and leaves the paused one to be saved later" {
+  var game = first_sheet_cleared()
+  game.press("  ")
+  game.wait(each(0s, 1s))
+  game.press(" ")
+  paused = game.screen()
+  game.press("\r")
+  expect Fs.files.keys() == ["pendulums-series-6.txt"]
+  first = io.read_text("pendulums-series-6.txt")
+  expect first.lines().size == 23 and first.ends_with("series 6: 1,174 points, 1 of 5 sheets\n")
+  game.wait(200ms)
+  expect game.screen().lines()[..23] == paused.lines()[..23]
+  game.press("\r")
+  expect Fs.files.size == 1
+  game.expect_leaving_asks()
+
+  game.press(" ")
+  while game.app.phase is :playing { game.app.tick() }
+  expect game.screen().contains(" Cleared: 1,592 points, 6 targets, 4 smears ")
+  game.expect_leaving_asks()
+  game.press("\r")
+  second = io.read_text("pendulums-series-6-2.txt")
+  expect second.lines().size == 45 and second.ends_with("series 6: 2,766 points, 2 of 5 sheets\n")
+  expect io.read_text("pendulums-series-6.txt") == first
+  game.press("q")
+  expect game.session.has_quit()
+}
+
+test "tries that were saved before the pause, or in an earlier one, aren't saved again" {
+  var game = first_sheet_cleared()
+  game.press(each("\r   ", " \r  ", "   \r  "))
+  expect game.app.phase is :paused and Fs.files.size == 1
+  game.press("\r")
+  expect Fs.files.size == 1
+  game.expect_leaving_asks()
+}
+
+test "Enter does nothing in a paused first try, a paused free round or a running try" {
+  var game = each(Game.series(6), Game.new(6), first_sheet_cleared())
+  game.press("  ")
+  before = game.screen()
+  game.press("\r")
+  expect Fs.files.is_empty() and game.screen() == before
+}
+
+test "a save that fails in a pause leaves the try paused, and can be tried again" {
+  var game = first_sheet_cleared()
+  Fs.free_bytes = 0
+  game.press("   \r")
+  expect game.app.phase is :paused and Fs.files.is_empty()
+  game.expect_leaving_asks()
+
+  Fs.free_bytes = 1_000_000
+  game.press("\r")
+  expect Fs.files.keys() == ["pendulums-series-6.txt"]
+  expect io.read_text("pendulums-series-6.txt").lines().size == 23
+}
