@@ -115,8 +115,8 @@ pub fn App.go_on(edit self) {
 
 // A finished drawing is saved once, however often the key is pressed. A failed save can be retried.
 pub fn App.save(edit self) {
-  spec is_between_tries = old @phase is :ready and (old self).tries().size > 0
-  spec is_due = (old @phase is :over or is_between_tries) and old @saving is not :saved(_)
+  spec has_ended_drawing = old @phase is :over or (old self).tries().size > 0
+  spec is_due = has_ended_drawing and old @saving is not :saved(_) and old @phase is not :playing
 
   claim identical(self, App { ..old self, saving: @saving })
 
@@ -129,13 +129,12 @@ pub fn App.save(edit self) {
       and old @saving is not :saved(_)
   }
 
-  // In a series it saves all the tries that have ended, and may also do so while the next one
-  // waits.
+  // In a series it saves all the tries that have ended, and may do so unless a try is running.
   claim before drawing.save_series(saved_series, seed) {
     old @series is some(played) and identical(saved_series, played) and seed == old @seed and is_due
   }
 
-  // A finished drawing that hasn't been saved gets one try.
+  // Whenever the clock is stopped, a finished drawing that hasn't been saved gets one try.
   claim if is_due {
     drawing.save.calls.size + drawing.save_series.calls.size == 1
   }

@@ -135,14 +135,20 @@ fn Game.drawings_held(self) -> Int {
   (@app.series?.tries.size else 0) + if @app.phase is :playing | :paused { 1 } else { 0 }
 }
 
-// The same for a series. The longest file on the disk says how many drawings are safe.
+// How many tries are in the longest of this series' files.
+fn Game.drawings_on_disk(self) -> Int {
+  texts = Fs.files.values().filter(text => text.contains(", series {@app.seed}: "))
+  texts.map(text => text.count(byte => byte == '\n') / 22).max() else 0
+}
+
+// The same for a series. And unless a try is running, Enter keeps just the tries that have ended.
 fn explore_series(game: Game, depth: Int) {
   if depth == 0 or game.session.has_quit() { return }
   var before = copy game
   is_asking = before.screen().contains("lose these drawings?")
   files = copy Fs.files
-  is_at_stake = game.drawings_held() > 0
-    and files.all((_, bytes) => bytes.count(byte => byte == '\n') < 22 * game.drawings_held())
+  is_at_stake = game.drawings_held() > game.drawings_on_disk()
+  can_save = not is_asking and game.app.phase is not :playing and Fs.free_bytes > 0
   for key in ["q", "n", "y", " ", "\r", "\t", "l"] {
     var after = copy before
     after.press(key)
@@ -151,6 +157,10 @@ fn explore_series(game: Game, depth: Int) {
     should_ask =
       is_at_stake and key is "q" | "n" and not is_asking and game.app.phase is not :playing
     expect (key, after.screen().contains("lose these drawings?")) == (key, should_ask)
+    if key == "\r" and can_save {
+      expect after.drawings_on_disk() == game.app.series?.tries.size
+    }
+
     if after.app.series is not none { explore_series(after, depth - 1) }
     Fs.files = files
   }
@@ -165,6 +175,8 @@ test "whatever is pressed in a series, Q and N ask just when a try is unsaved, a
     game.play_with_no_keys()
   }
 
+  // Two Spaces start the next try, if there is one.
+  game.press(each("", "  "))
   if each(false, true) { Fs.free_bytes = 0 }
   explore_series(game, 3)
 }
