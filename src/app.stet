@@ -6,6 +6,7 @@ import ./series { Series, Sheet, Try }
 
 pub type Phase = ready | playing | paused | over
 
+// Whether the drawings that have ended are in a file. One that's under way never is.
 pub type Saving = unsaved | saved(Text) | failed(Text)
 
 // The two ways to leave a free round or a series behind.
@@ -20,16 +21,22 @@ pub type App {
   pub readonly saving: Saving = :unsaved,
   pub readonly shows_results: Bool = false,
 
+  // How many of the series' tries its latest file holds.
+  tries_in_file: ProofOnly<Size> = proof_only(0),
+
   // What the player is being asked to confirm, since it would lose the drawing.
   pub question: Exit? = none,
 }
   // The drawing can be saved as soon as the round has ended, and no sooner.
   claim (@phase is :over) == @round.is_over()
 
-  // There's nothing to lose before the start, and nothing is drawn while it counts as saved.
+  // There's nothing to lose before the start.
   claim if @phase is :ready { @round.is_untouched() }
+
+  // A series counts as saved only while its file has every try that has ended, and a free round
+  // only once it has ended.
   claim if @saving is :saved(_) {
-    @phase is :over or (@phase is :ready and @series is some(played) and played.tries.size > 0)
+    if @series is some(played) { 0 < @tries_in_file == played.tries.size } else { @phase is :over }
   }
 
   // A free round has no goal, and a try that hasn't ended has that of its series' next sheet.
@@ -49,12 +56,9 @@ pub fn App.new(seed: u32, is_series: Bool = false, lookahead: Lookahead = :short
 }
 
 pub fn App.resume(edit self) {
-  claim identical(self, App { ..old self, phase: @phase, saving: @saving })
-  claim @saving == if old @phase is :ready { Saving.unsaved } else { old @saving }
+  claim identical(self, App { ..old self, phase: @phase })
   claim @phase is :playing | :over
 
-  // An earlier save can't hold the try that begins now.
-  if @phase is :ready { @saving = :unsaved }
   if @phase is :ready | :paused { @phase = :playing }
 }
 
@@ -75,7 +79,7 @@ pub fn App.apply(edit self, control: Control) {
   @round.apply(control)
 
   // A push against the swing can stop the pen dead.
-  if @round.is_over() { end_round(edit @phase, edit @series, @round) }
+  if @round.is_over() { end_round(edit @phase, edit @saving, edit @series, @round) }
 }
 
 pub fn App.switch_lookahead(edit self) { @round.switch_lookahead() }
@@ -87,14 +91,15 @@ pub fn App.tick(edit self) {
 
   if @phase is not :playing { return }
   @round.tick()
-  if @round.is_over() { end_round(edit @phase, edit @series, @round) }
+  if @round.is_over() { end_round(edit @phase, edit @saving, edit @series, @round) }
 }
 
 // This takes fields, since App's claims don't hold until it's done.
-fn end_round(edit phase: Phase, edit series: Series?, ended: Round) {
+fn end_round(edit phase: Phase, edit saving: Saving, edit series: Series?, ended: Round) {
   proved require ended.is_over(), if series is some(played) { played.is_waiting_for(ended) }
 
   phase = :over
+  saving = :unsaved  // An earlier save can't hold this drawing.
   if edit series is some(played) { played.record(ended) }
 }
 
@@ -118,7 +123,7 @@ pub fn App.save(edit self) {
   spec has_ended_drawing = old @phase is :over or (old self).tries().size > 0
   spec is_due = has_ended_drawing and old @saving is not :saved(_) and old @phase is not :playing
 
-  claim identical(self, App { ..old self, saving: @saving })
+  claim identical(self, App { ..old self, saving: @saving, tries_in_file: @tries_in_file })
 
   // It saves this round, and only if that has ended and hasn't been saved.
   claim before drawing.save(saved_round, seed) {
@@ -143,7 +148,7 @@ pub fn App.save(edit self) {
   claim (@saving is :saved(_))
     == (old @saving is :saved(_) or drawing.save returned _ or drawing.save_series returned _)
 
-  if @phase is :playing | :paused or not @has_unsaved_drawing() { return }
+  if @phase is :playing or not @has_drawing_to_save() { return }
   name = match @series {
     some(played) => drawing.save_series(played, @seed)
     none => drawing.save(@round, @seed)
@@ -153,6 +158,7 @@ pub fn App.save(edit self) {
   }
 
   @saving = :saved(name)
+  @tries_in_file = proof_only(@series?.tries.size else 0)
 }
 
 // The sheet that's on the paper, or none in a free round.
@@ -162,11 +168,18 @@ pub fn App.sheet(self) -> Sheet? {
 }
 
 // Whether the free round has begun, or any try of the series.
-pub fn App.has_begun(self) -> Bool {
-  @phase is not :ready or (@series is some(played) and not played.tries.is_empty())
+pub fn App.has_begun(self) -> Bool { @phase is not :ready or @has_ended_try() }
+
+fn App.has_ended_try(self) -> Bool { @series is some(played) and not played.tries.is_empty() }
+
+// Whether a drawing has ended, and isn't in a file.
+fn App.has_drawing_to_save(self) -> Bool {
+  (@phase is :over or @has_ended_try()) and @saving is not :saved(_)
 }
 
-pub fn App.has_unsaved_drawing(self) -> Bool { @has_begun() and @saving is not :saved(_) }
+pub fn App.has_unsaved_drawing(self) -> Bool {
+  @phase is :playing | :paused or @has_drawing_to_save()
+}
 
 spec fn App.tries(self) -> [Try] {
   if @series is some(played) { played.tries } else { [] }
@@ -177,13 +190,22 @@ spec fn App.has_kept_tries(self, later: App) -> Bool {
     and every at, played in @tries() { identical(later.tries()[at], played) }
 }
 
-// A series has gained one try if that has just ended, and otherwise none. It doesn't count as
-// saved.
+// A series has gained one try if that has just ended, and otherwise none. A round or a try that has
+// just ended doesn't count as saved.
 spec fn App.has_only_added_ended_try(self, later: App) -> Bool {
-  has_ended = @series is not none and @phase is :playing and later.phase is :over
+  has_ended = @phase is :playing and later.phase is :over
   @has_kept_tries(later)
-    and later.saving == @saving
-    and later.tries().size == @tries().size + if has_ended { 1 } else { 0 }
+    and later.saving == (if has_ended { Saving.unsaved } else { @saving })
+    and later.tries().size == @tries().size + if has_ended and @series is not none { 1 } else { 0 }
+}
+
+// Whether a drawing is under way, whatever has been saved, or has ended and isn't saved.
+pub spec fn App.is_at_stake(self) -> Bool {
+  if @saving is :saved(_) {
+    @phase is :playing | :paused
+  } else {
+    @phase is not :ready or @tries().size > 0
+  }
 }
 
 // Each earlier try is still there, and what was on the paper is still on it, or is the last try.

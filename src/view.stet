@@ -56,10 +56,11 @@ fn without_caps(key: Key) -> Key {
 // Returns false to pass the key on to the library, which handles Ctrl-C, Ctrl-Z and Ctrl-L.
 fn press(edit app: App, key: Key, mods: Mods) -> Bool {
   spec is_yes = (old app).question is not none and key == :char('y') and mods == :plain
-  spec is_at_stake = (old app).has_begun() and (old app).saving is not :saved(_)
 
-  // Only a Y that answers the question loses a drawing that has been begun and isn't saved.
-  claim if is_at_stake and not is_yes { ui.quit never called and (old app).has_kept_drawings(app) }
+  // Only a Y that answers the question loses a drawing that has been begun and isn't in a file.
+  claim if (old app).is_at_stake() and not is_yes {
+    ui.quit never called and (old app).has_kept_drawings(app)
+  }
 
   // Any other answer only takes the question away, and Ctrl-C is always passed on.
   claim if key == :char('c') and mods == :ctrl {

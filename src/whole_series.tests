@@ -117,7 +117,7 @@ test "Enter saves the same file before and after Space, whether the try was clea
   after.expect_same_screen(before)
 }
 
-test "a save that fails while a sheet waits can be tried again, but not once that try has begun" {
+test "a save that fails while a sheet waits can be tried again, but not while that try runs" {
   var game = Game.series(6)
   game.play_with_no_keys()
   Fs.free_bytes = 0
@@ -127,7 +127,7 @@ test "a save that fails while a sheet waits can be tried again, but not once tha
 
   Fs.free_bytes = 1_000_000
   var begun = copy game
-  begun.press(" \r \r")
+  begun.press(" \r")
   expect Fs.files.is_empty()
   game.press("\r")
   expect game.help_line().starts_with("Saved as pendulums-series-6.txt")
