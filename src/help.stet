@@ -1,4 +1,5 @@
 // The line at the foot of the screen, which says what the keys do or asks a question.
+import unicode
 import ./app { App, Exit }
 import ./series { Series }
 
@@ -38,7 +39,8 @@ fn series_line(app: App, played: Series, columns: Int) -> Text {
   start = match app.phase {
     :ready if not app.has_begun() => "{aim}   Space start   Tab free round"
     :playing => return "{steering}   {other_dots(app)}"
-    :paused => "Paused   Space resume   {other_dots(app)}"
+    :paused if played.tries.is_empty() => "Paused   Space resume   {other_dots(app)}"
+    :paused => later_pause(app, columns)
     :ready | :over => {
       space = "Space {what_comes_next(app, played)}"
       match app.saving {
@@ -52,6 +54,22 @@ fn series_line(app: App, played: Series, columns: Int) -> Text {
   // A long file name or reason can leave no room for these two.
   whole = "{start}   N new   Q quit"
   if whole.char_count() <= columns { whole } else { start }
+}
+
+// Space and the save always show. L and the word "Paused" give way to them, and at last so does the
+// end of a long reason.
+fn later_pause(app: App, columns: Int) -> Text {
+  needed = match app.saving {
+    :unsaved => "Space resume   Enter save the drawings"
+    :saved(name) => "Space resume   Saved as {name}"
+    :failed(reason) => {
+      retry = "   Enter retry"
+      unicode.truncate("Space resume   Not saved: {reason}", columns - retry.size, "…") + retry
+    }
+  }
+
+  fuller = ["Paused   {needed}   {other_dots(app)}", "Paused   {needed}"]
+  fuller.first_where(line => line.char_count() <= columns) else needed
 }
 
 fn other_dots(app: App) -> Str {

@@ -1,12 +1,13 @@
 // Enter, while a later try of a series is paused.
 import io
-import system { FakeDisk }
+import system { FakeDisk, FsError }
 import ./game { Game }
 
 with Fs, Disk = FakeDisk.new()
 
 const quit_question = "Quit, and lose these drawings?   Y yes   any other key no"
 const new_question = "Start a new series, and lose these drawings?   Y yes   any other key no"
+const saved_line = "Paused   Space resume   Saved as pendulums-series-6.txt   L long dots"
 
 fn first_sheet_cleared() -> Game {
   var game = Game.series(6)
@@ -29,7 +30,10 @@ test "Enter saves the tries that have ended, and leaves the paused one to be sav
   game.wait(each(0s, 1s))
   game.press(" ")
   paused = game.screen()
+  expect game.help_line()
+    == "Paused   Space resume   Enter save the drawings   L long dots   N new   Q quit"
   game.press("\r")
+  expect game.help_line() == saved_line
   expect Fs.files.keys() == ["pendulums-series-6.txt"]
   first = io.read_text("pendulums-series-6.txt")
   expect first.lines().size == 23 and first.ends_with("series 6: 1,174 points, 1 of 5 sheets\n")
@@ -54,7 +58,7 @@ test "Enter saves the tries that have ended, and leaves the paused one to be sav
 test "tries that were saved before the pause, or in an earlier one, aren't saved again" {
   var game = first_sheet_cleared()
   game.press(each("\r   ", " \r  ", "   \r  "))
-  expect game.app.phase is :paused and Fs.files.size == 1
+  expect game.help_line() == saved_line and Fs.files.size == 1
   game.press("\r")
   expect Fs.files.size == 1
   game.expect_leaving_asks()
@@ -71,12 +75,38 @@ test "Enter does nothing in a paused first try, a paused free round or a running
 test "a save that fails in a pause leaves the try paused, and can be tried again" {
   var game = first_sheet_cleared()
   Fs.free_bytes = 0
-  game.press("   \r")
+  game.press(each("   \r", "\r   "))
   expect game.app.phase is :paused and Fs.files.is_empty()
+  expect game.help_line()
+    == "Paused   Space resume   Not saved: the disk is full   Enter retry   L long dots"
   game.expect_leaving_asks()
 
   Fs.free_bytes = 1_000_000
   game.press("\r")
   expect Fs.files.keys() == ["pendulums-series-6.txt"]
   expect io.read_text("pendulums-series-6.txt").lines().size == 23
+}
+
+test "whatever stops a save, the help line says why, and what Space and Enter will do" {
+  var paused = first_sheet_cleared()
+  paused.press(each("   ", "   l"))
+  for reason in FsError.all {
+    if reason is :exists { continue }  // That only brings the next name.
+    var game = copy paused
+    Disk.publish.answer_next(:failed(reason))
+    game.press("\r")
+    why = if "{reason}".size <= 39 { "{reason}" } else { "{reason}"[..38] + "…" }
+    expect game.help_line().contains("Space resume   Not saved: {why}   Enter retry")
+  }
+}
+
+test "the help line has room for the longest number, and for the other dots" {
+  var game = Game.series(4_294_967_295)
+  game.play_with_no_keys()
+  game.press("   l")
+  expect game.help_line()
+    == "Paused   Space resume   Enter save the drawings   L short dots   N new   Q quit"
+  Fs.files["pendulums-series-4294967295.txt"] = copy "mine".bytes
+  game.press("\r")
+  expect game.help_line() == "Paused   Space resume   Saved as pendulums-series-4294967295-2.txt"
 }
