@@ -129,6 +129,14 @@ test "a new try is fresh paper, where the last try's long dots don't count" {
   expect game.watch_first_patch() == (1, Cell { column: 40, row: 9 })
 }
 
+test "a new target waits for a place that's off the long dots" {
+  var game = Game.new(7)
+  game.press("l ")
+  while game.app.round.targets_placed == 5 { game.app.tick() }
+  expect game.app.round.ticks == 36
+  expect game.app.round.targets.last()?.cells[1] == Cell { column: 51, row: 9 }
+}
+
 // The checksums are of the files that the game saved before it had long dots.
 test "if L is never pressed, a round or a try saves the file that it always did" {
   set_time_limit(120s)

@@ -158,7 +158,12 @@ pub fn Round.needs_wider_swing(self) -> Bool {
 
 // The pen's cells for the whole length of the dots. New targets and patches keep off all of these.
 // The screen shows the part that's in `Round.forecast`.
-pub fn Round.course(self) -> List<Cell> { @pen.preview(@lookahead.steps) }
+pub fn Round.course(self) -> List<Cell> {
+  claim result.size == @lookahead.steps + 1
+  claim every steps, cell in result { cell == @pen.after(steps).cell() }
+
+  @pen.preview(@lookahead.steps)
+}
 
 // Shortening the dots doesn't change where the pen is going, so new patches have to keep off as
 // much of that as the long ones showed.

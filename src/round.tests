@@ -1,3 +1,5 @@
+import ./game { left_alone }
+
 fn Round.finish(edit self) {
   while not @is_over() { @tick() }
 }
@@ -234,6 +236,27 @@ test "a target that's hit is soon replaced" {
   while round.score.hits == 0 { round.tick() }
   for _ in 0..ticks_per_second { round.tick() }
   expect round.targets.size == 5
+}
+
+// The dots are found by playing on, which shares nothing with the code that places a target.
+test "a new target never appears on the dots, short or long" {
+  set_time_limit(120s)
+  lookahead = each(Lookahead.all)
+  var appeared = 0
+  for seed in 1..=12 {
+    var round = Round.new(seed, none, lookahead), rng = random.new(seed)
+    while not round.is_over() {
+      if rng.chance(0.02) { round.apply(random_control(edit rng)) }
+      before = round.targets
+      round.tick()
+      for target in round.targets.filter(target => not before.has(target)) {
+        expect not left_alone(round).path.has_any(Set.of(target.cells))
+        appeared += 1
+      }
+    }
+  }
+
+  expect appeared > 50
 }
 
 test "until it ends, a try plays just as the free round does" (seed: Int) {
