@@ -274,6 +274,12 @@ test "after two misses, clearing sheet 5 wins the series, and missing it loses" 
     game.press(" ")
   }
 
+  // A pause of the seventh try has the most to save.
+  var paused = copy game
+  paused.press("  \r")
+  expect io.read_text("pendulums-series-34.txt").lines().size == 133
+  Fs.files.clear()
+
   var lost = copy game
   lost.play_with_no_keys()
   lost.press(" ")
