@@ -46,7 +46,7 @@ None.
 - Once a series is over, Space switches between the last drawing and the results, which take the paper's place.
 - When a try has ended, while the next one waits for Space or is paused, or on the results, Enter saves all the tries that have ended in one file: each try's 21 rows and a line, in the order played, and then a summary. A saved series isn't saved again until another try has ended, and then it gets a new file. A paused try isn't in the file, and stays paused just as it was. Enter does nothing until a series' first try or a free round has ended, or while a try runs.
 - While a later try waits, the help line offers Enter or says how the save went, even one from before that Space, in place of the words on how to play. So it does while a later try is paused, where it always says that Space resumes.
-- Where the round is paused, or has ended and isn't saved (a failed save included), Q and N first ask, in place of the help line. In a window that's too small, the question takes the place of the notice about its size. Before the start, or once the drawing is saved, they act at once. In a series they ask just when some try has begun and isn't saved, even while the next sheet waits, so they always ask in a pause. In a running try they act as in a running round.
+- Where the round is paused, or has ended and isn't saved (a failed save included), Q and N first ask, in place of the help line. In a window that's too small, the question takes the place of the notice about its size. Before the start, or once the drawing is saved, they act at once. In a series they ask just when some try has begun and isn't saved, even while the next sheet waits. A paused try is never saved, so there they always ask. In a running try they act as in a running round.
 - Y or y goes ahead, and does nothing when there's no question. Any other key only takes the question away, even Q, N, Space, Enter, Alt-Y or Ctrl-Z. Pasted text isn't an answer.
 - In a series, the help line leaves out N and Q if a long file name or reason leaves no room for them. In a later try's pause it then leaves out L, then the word "Paused", and last the end of the reason. The keys still work.
 - A signal such as SIGTERM ends the game at once, as Ctrl-C does.

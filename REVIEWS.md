@@ -3,7 +3,7 @@
 ## 2027-01-07, at 7747ca0
 I found one bug, a small one, and no panic, wrong score or overwritten file.
 
-### Bug: after L, L and Tab, a patch can appear on the path that the long dots showed
+### Bug, since fixed: after L, L and Tab, a patch can appear on the path that the long dots showed
 - **Input.** Run `tmp/main --seed 58`. Press L, and the dots pass through (38, 10) to (43, 9). Press L again, then Tab, Tab and Space, and nothing more.
 - **Right answer.** No patch appears on those cells before the pen has passed them. SPEC.md says that one "never appears on the path already shown in the preview", and rule 3 in NOTES.md adds "even if I've since shortened the dots". After the two Tabs it's the same round, with the same screen and the same path. Without them, the path stays clear.
 - **What it did.** At the first tick a patch appears around (40, 9), over seven of the cells that were shown. The pen smears it, and at 3 s has 542 drops, where it has 550 without the Tabs.
@@ -15,7 +15,7 @@ I found one bug, a small one, and no panic, wrong score or overwritten file.
 - **1,500 rounds and tries with random pushes, slides and Ls,** through a caller of the rules. Each of the 826,971 previews that no key cut short came true: its last cell and step, its green targets and its number of smears. No patch appeared on a shown path that the pen was still following.
 
 ### Gaps in the proofs
-I made these four slips together in a copy, and `stet prove` still passed. The committed code has none of them. README.md no longer calls these things proved.
+I made these four slips together in a copy, and `stet prove` still passed. The committed code has none of them. The first two have since been ruled out by claims, and README.md doesn't call the other two proved.
 - `Round.course` always gives the short dots, so a new target can appear on the long ones. **`stet test` passes with this slip too,** though it would break the ticket's first "must hold".
 - `App.has_begun` leaves out a round that's running or paused, so Q quits a paused one without asking. The tests catch this.
 - L also slides a weight.

@@ -176,7 +176,7 @@ spec fn Round.has_shown(self, cell: Cell) -> Bool {
   @course().has(cell) or @shown_course().has(cell) or @previewed.has(cell)
 }
 
-// The pen is on the same path, and all of that which the dots have shown still counts as shown.
+// The pen is on the same path, and as much of it still counts as shown.
 pub spec fn Round.is_remembered_by(self, later: Round) -> Bool {
   later.pen == @pen
     and later.steps_shown() >= @steps_shown()

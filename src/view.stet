@@ -56,6 +56,7 @@ fn without_caps(key: Key) -> Key {
 // Returns false to pass the key on to the library, which handles Ctrl-C, Ctrl-Z and Ctrl-L.
 fn press(edit app: App, key: Key, mods: Mods) -> Bool {
   spec is_yes = (old app).question is not none and key == :char('y') and mods == :plain
+  spec steers = old app.phase is :playing and control_for(key) is not none
 
   // Only a Y that answers the question loses a drawing that has been begun and isn't in a file.
   claim if (old app).is_at_stake() and not is_yes {
@@ -78,7 +79,7 @@ fn press(edit app: App, key: Key, mods: Mods) -> Bool {
 
   // Until a round ends, a key that neither steers nor leaves it never lets a patch onto the path
   // that the dots have shown.
-  claim if old app.phase is not :over and control_for(key) is none {
+  claim if old app.phase is not :over and not steers {
     key == :char('n') or is_yes or (old app.round).is_remembered_by(app.round)
   }
 
