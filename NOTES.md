@@ -7,16 +7,13 @@ None.
 1. A target counts when my pen crosses it, even between ticks, and it counts only once.
 2. Each newly inked cell costs me exactly one drop. Going over old ink is free, and I never draw with ink that I don't have.
 3. A new wet patch never appears on the path that the dots have shown me on this paper, and that I haven't steered away from, whatever I've done with L and Tab.
-4. The preview tells the truth: if I press nothing, the pen goes exactly there, to every dot that it shows.
+4. The preview tells the truth at either length. If I press nothing for that long, the pen goes exactly there, to every dot that it shows. The targets that count are just the green ones, and the patches that smear are just the red ones.
 5. The pen never jumps and never leaves the paper, whatever I press.
 6. The file that I save holds my drawing and my score, and saving never overwrites another file.
-7. At either length of the dots, if I press nothing for that long, the targets that count are just the green ones, and the patches that smear are just the red ones.
-8. No key but Ctrl-C, or a Y that answers the question, loses a drawing that I've begun and haven't saved, from this round or try or an earlier try.
-9. Until it ends, a try plays exactly as the free round of its number does with the same keys and length of dots, and every rule about targets, ink, patches and the preview holds in it.
-10. I move on to a harder sheet only by clearing this one in time, and my total counts each cleared sheet exactly once.
-11. If I never press L, every round plays, scores and saves as it did before there were long dots.
-12. A new target never appears on the dots, short or long.
-13. Saving never lets Q or N lose, without asking, a try that isn't in a file.
+7. No key but Ctrl-C, or a Y that answers the question, loses a drawing that I've begun and that isn't in a file. That goes for this round or try and for every earlier try, whatever else I've saved.
+8. Until it ends, a try plays exactly as the free round of its number does with the same keys and length of dots, and every rule about targets, ink, patches and the preview holds in it.
+9. I move on to a harder sheet only by clearing this one in time, and my total counts each cleared sheet exactly once.
+10. A target that replaces one that I've hit never appears on the dots, short or long.
 
 ## Other rules
 - A cell is one character of the 60 by 21 paper. The pen draws finer dots inside a cell, at no further cost.
@@ -28,7 +25,7 @@ None.
 - Pushes and slides do nothing before the start or during a pause.
 - Short dots show the next second and a half, and long ones three seconds. If the round would end sooner with no keys, for any reason, they stop in the cell where it would end, and nothing beyond is green or red. That counts the drops that smears on the way would take. New targets and patches still keep off the whole length.
 - L switches the length at once and at no cost, before the start, while a round runs and in a pause. It does nothing once a round or a try has ended. The help line offers it only while a round runs or is paused.
-- The game opens with short dots, and the choice lasts through N, Tab and each new try. A round's first five targets come with the paper, and aren't new ones by rule 12. They keep off only the short dots, so they're the same at either length.
+- The game opens with short dots, and the choice lasts through N, Tab and each new try. A round's first five targets come with the paper. They keep off only the short dots, so they're the same at either length.
 - There are up to five targets. Each stays until it's hit, and a new one appears only on blank, dry paper that's off the preview.
 - A wet patch appears about every 3 seconds, on blank or inked paper, and dries without a trace after 15. It never overlaps another patch.
 - Only a red patch shows `!`, where the dots cross it. Where they cross a patch that will have dried, they show as `·`, and the rest of it looks like any other patch, which fades only in its last two seconds.
