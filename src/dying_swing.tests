@@ -10,7 +10,8 @@ with Fs, Disk = FakeDisk.new()
 const plain = "╰────────────────────────────────────────────────────────────╯"
 const hinting = "╰──────── Swing wider: push the way the pen is going ────────╯"
 
-fn Game.bottom_border(edit self) -> Text { @screen().lines()[22].trim() }
+// In a series, the panel has words on this row too.
+fn Game.bottom_border(edit self) -> Text { @screen().lines()[22].cut_text("╯").0 + "╯" }
 
 fn Game.span(self) -> (Int, Int, Int, Int) {
   Rectangle { top_left, bottom_right } = @app.round.pen.span()
@@ -60,4 +61,16 @@ test "left alone, the pen stays in the span, and hits nothing that was out of re
   if is_hinting {
     expect targets.all(target => game.app.round.targets.has(target))
   }
+}
+
+test "the hint can show before the start, where steering does nothing, and in a try too" {
+  var game = Game.new(637)
+  expect game.bottom_border() == hinting
+  for key in ["\x1b[C", "\x1b[B", "a", "w"] {
+    game.press(key)
+    game.expect_same_screen(Game.new(637))
+  }
+
+  game.press("\t")
+  expect game.screen().contains("series 637, sheet 1 of 5") and game.bottom_border() == hinting
 }

@@ -180,3 +180,18 @@ test "whatever is pressed in a series, Q and N ask just when a try is unsaved, a
   if each(false, true) { Fs.free_bytes = 0 }
   explore_series(game, 3)
 }
+
+test "a pasted y isn't an answer, and a typed one still is" {
+  var game = Game.new(7)
+  game.press(" qq")
+  game.press("\x1b[200~y\x1b[201~")
+  expect game.help_line() == quit_question and not game.session.has_quit()
+  game.press("Y")
+  expect game.session.has_quit()
+}
+
+test "after the last free round, N brings up round 0" {
+  var game = Game.new(4_294_967_295)
+  game.press("n")
+  game.expect_same_screen(Game.new(0))
+}

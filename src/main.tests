@@ -70,3 +70,19 @@ test "--series starts a series, numbered by --seed or at random" {
   expect Fs.files.keys()[0].starts_with("pendulums-series-")
   if is_seeded { expect Fs.files.has("pendulums-series-6.txt") }
 }
+
+test "after a pasted y the game goes on asking, and a typed Y quits with success" {
+  run_as_written()
+  Env.arguments = ["--seed", "7"]
+  Stdin.after(1s, " qq")
+  Stdin.after(2s, "\x1b[200~y\x1b[201~")
+  Stdin.after(3s, "Y")
+  start = Clock.monotonic()
+  expect main() == 0 and Clock.monotonic() - start >= 3s
+}
+
+test "a seed that's out of range is refused" {
+  Env.arguments = ["--seed", each("4294967296", "-1")]
+  expect main() == 2
+  expect Log.lines.any(line => line.contains("--seed must be from 0 to 4294967295"))
+}

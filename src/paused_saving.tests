@@ -110,3 +110,31 @@ test "the help line has room for the longest number, and for the other dots" {
   game.press("\r")
   expect game.help_line() == "Paused   Space resume   Saved as pendulums-series-4294967295-2.txt"
 }
+
+test "Enter saves in a window that's too small, and the notice about its size stays" {
+  var game = first_sheet_cleared()
+  game.press("  ")
+  game.session.resize((60, 20))
+  notice = game.screen()
+  game.wait(50ms)
+  expect game.app.phase is :paused and notice.contains("at least 80 by 24")
+  game.press("\r")
+  expect io.read_text("pendulums-series-6.txt").lines().size == 23 and game.screen() == notice
+  game.session.resize((80, 24))
+  expect game.help_line() == saved_line
+}
+
+test "a save that failed in a pause is forgotten when that try ends, and has taken no name" {
+  var game = first_sheet_cleared()
+  Fs.free_bytes = 0
+  game.press("   \r")
+  expect game.help_line().contains("Not saved: ")
+  game.press(" ")
+  while game.app.phase is :playing { game.app.tick() }
+  expect game.help_line() == "Space next sheet   Enter save the drawings   N new   Q quit"
+
+  Fs.free_bytes = 1_000_000
+  game.press("\r")
+  expect Fs.files.keys() == ["pendulums-series-6.txt"]
+  expect io.read_text("pendulums-series-6.txt").lines().size == 45
+}

@@ -351,3 +351,51 @@ test "a push that stops the pen is a miss" {
   expect game.screen().contains(" The pen has stopped: ")
   expect game.standing().ends_with("Misses 1 of 3, Total 0")
 }
+
+test "one target or one smear is in the singular, in the caption and in the file" {
+  (seed, caption, line) = each(
+    (
+      31,
+      " Cleared: 1,428 points, 4 targets, 1 smear ",
+      "Sheet 1, cleared: 1,428 points, 4 targets, 1 smear",
+    ),
+    (
+      26,
+      " Out of time: 100 points, 1 target, 2 smears ",
+      "Sheet 1, missed: 100 points, 1 target, 2 smears",
+    ),
+  )
+
+  var game = Game.series(u32(seed))
+  game.play_with_no_keys()
+  expect game.screen().contains(caption)
+  game.press("\r")
+  expect io.read_text("pendulums-series-{seed}.txt").lines()[21] == line
+}
+
+test "a series that's lost on its first sheet has no points, and can still be saved" {
+  var game = Game.series(8)
+  for _ in 0..3 {
+    game.play_with_no_keys()
+    game.press(" ")
+  }
+
+  missed = "Sheet 1, missed: 200 points, 2 targets, 6 smears"
+  expect game.results() == ["Series lost", missed, missed, missed, "Total: 0 points"]
+  game.press("\r")
+  text = io.read_text("pendulums-series-8.txt")
+  expect text.lines().size == 67
+  expect text.lines()[66] == "Two Pendulums One Pen, series 8: 0 points, 0 of 5 sheets"
+}
+
+test "a name that a folder has is taken too" {
+  Fs.files["pendulums-series-6.txt"] = copy "mine".bytes
+  io.make_folders("pendulums-series-6-2.txt")
+  var game = Game.series(6)
+  game.play_with_no_keys()
+  game.press("\r")
+  expect game.help_line().starts_with("Saved as pendulums-series-6-3.txt")
+  expect io.read_text("pendulums-series-6-3.txt").lines().size == 23
+  expect io.read_text("pendulums-series-6.txt") == "mine"
+  expect io.list_names("pendulums-series-6-2.txt").is_empty()
+}
