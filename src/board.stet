@@ -3,7 +3,7 @@ import extra/tui { Frame, Style }
 import ./drawing
 import ./grid { Cell }
 import ./paper
-import ./round { Ending, Forecast, Round, ticks_per_second }
+import ./round { Ending, Preview, Round, ticks_per_second }
 import ./series { Series }
 import ./shapes { Patch, Target }
 
@@ -27,10 +27,10 @@ pub fn draw(edit frame: Frame, round: Round, label: Str) {
     put_caption(edit frame, "Swing wider: push the way the pen is going", Style { bold: true })
   }
 
-  forecast = round.forecast()
-  for cell in forecast.path { put(edit frame, cell, "·", Style { bold: true }) }
-  for patch in round.patches { draw_patch(edit frame, patch, forecast, round.ticks) }
-  for target in round.targets { draw_target(edit frame, target, forecast) }
+  preview = round.preview()
+  for cell in preview.path { put(edit frame, cell, "·", Style { bold: true }) }
+  for patch in round.patches { draw_patch(edit frame, patch, preview, round.ticks) }
+  for target in round.targets { draw_target(edit frame, target, preview) }
   put(edit frame, round.pen.cell(), "◆", Style { bold: true })
 }
 
@@ -90,8 +90,8 @@ fn draw_ink(edit frame: Frame, sheet: paper.Paper) {
 }
 
 // A target lights up when it's going to count.
-fn draw_target(edit frame: Frame, target: Target, forecast: Forecast) {
-  will_count = forecast.hits.has(target)
+fn draw_target(edit frame: Frame, target: Target, preview: Preview) {
+  will_count = preview.hits.has(target)
   style = Style {
     color: if will_count { :green } else { :yellow },
     bold: true,
@@ -102,13 +102,13 @@ fn draw_target(edit frame: Frame, target: Target, forecast: Forecast) {
 }
 
 // A patch turns red when it's going to smear, and fades in the two seconds before it dries.
-fn draw_patch(edit frame: Frame, patch: Patch, forecast: Forecast, now: Size) {
-  will_smear = forecast.smears.has(patch)
+fn draw_patch(edit frame: Frame, patch: Patch, preview: Preview, now: Size) {
+  will_smear = preview.smears.has(patch)
   is_drying = patch.dries_at - now <= 2 * ticks_per_second
   style = Style { color: if will_smear { :red } else { :cyan }, dim: is_drying }
   for cell in patch.cells {
     // Where the pen will cross after the patch has dried, the dot is left showing.
-    if not forecast.path.has(cell) {
+    if not preview.path.has(cell) {
       put(edit frame, cell, if is_drying { "~" } else { "≈" }, style)
     } else if will_smear {
       put(edit frame, cell, "!", style)

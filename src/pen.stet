@@ -62,13 +62,14 @@ pub spec fn Pen.crosses(self, cells: [Cell], steps: Int) -> Bool {
   steps > 0 and (cells.has(@after(steps).cell()) or @crosses(cells, steps - 1))
 }
 
-// Returns the pen's cell now, and after each of the coming steps, as if the round couldn't end.
-pub fn Pen.preview(self, preview_steps: Size) -> List<Cell> {
-  claim result.size == preview_steps + 1
+// The course is where the pen is going if nobody touches it, as if the round couldn't end. It has
+// the pen's cell now, and after each of the next `length` steps.
+pub fn Pen.course(self, length: Size) -> List<Cell> {
+  claim result.size == length + 1
   claim every steps, cell in result { cell == @after(steps).cell() }
 
   var pen = self, cells = List<Cell>()
-  for steps in 0..preview_steps + 1 {
+  for steps in 0..length + 1 {
     invariant pen == @after(steps)
 
     cells.push(pen.cell())

@@ -8,17 +8,17 @@ test "the pendulums' reach covers the whole paper" {
   expect pen_at(0, 0).cell() == Cell { column: 29, row: 10 }
 }
 
-test "the preview runs from the pen to where it will be in 1.5 seconds" {
-  preview = pen_at(-reach, -reach).preview(Lookahead.short.steps)
-  expect preview.first() == Cell { column: 0, row: 0 }
+test "the course runs from the pen to where it will be in 1.5 seconds" {
+  course = pen_at(-reach, -reach).course(Lookahead.short.steps)
+  expect course.first() == Cell { column: 0, row: 0 }
 
   // That's 108 degrees of one swing and 72 of the other.
-  expect preview.last() == Cell { column: 39, row: 7 }
+  expect course.last() == Cell { column: 39, row: 7 }
 }
 
-test "the long preview runs on to where the pen will be in 3 seconds" {
+test "the long course runs on to where the pen will be in 3 seconds" {
   // That's 216 degrees of one swing and 144 of the other.
-  expect pen_at(-reach, -reach).preview(Lookahead.long.steps).last() == Cell { column: 53, row: 18 }
+  expect pen_at(-reach, -reach).course(Lookahead.long.steps).last() == Cell { column: 53, row: 18 }
 }
 
 test "each control acts on its own pendulum alone" {

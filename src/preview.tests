@@ -109,7 +109,7 @@ test "the dots stop at the target that will clear the sheet, and nothing beyond 
   game.press(" ")
   game.wait(9s)
   expect game.standing().starts_with("Targets 3 of 4") and game.target_color(28, 16) == :green
-  expect game.app.round.forecast().path.last() == Cell { column: 29, row: 16 }
+  expect game.app.round.preview().path.last() == Cell { column: 29, row: 16 }
   expect not game.cells_with('·').has_any(game.cells_beyond(29, 16))
   expect game.target_color(16, 17) == :yellow and game.glyph_at(25, 18).style.color == :cyan
   expect free.target_color(16, 17) == :green and free.glyph_at(25, 18).style.color == :red
@@ -132,7 +132,7 @@ test "the dots stop where the time will run out, and a target beyond them is yel
 }
 
 fn Game.expect_dots_end_at(edit self, column: grid.Column, row: grid.Row) {
-  expect @app.round.forecast().path.last() == Cell { column, row }
+  expect @app.round.preview().path.last() == Cell { column, row }
   @expect_promises_kept()
 }
 

@@ -1,5 +1,5 @@
 // One round of the game, and its rules. This module knows nothing about the screen or the clock.
-part forecast
+part preview
 
 import random
 import ./grid { Cell }
@@ -38,7 +38,7 @@ pub type Round {
   // A try is timed by the pen's steps, since `ticks` leaves out the tick in which a round ends.
   pub readonly steps_taken: Size = 0,
 
-  // The cells of each preview that's been replaced since the last tick. The screen may still be
+  // The cells of each course that's been replaced since the last tick. The screen may still be
   // showing one of those, so a new patch has to avoid them as well as the current one.
   previewed: Set<Cell> = Set(),
 
@@ -80,7 +80,7 @@ pub fn Round.new(seed: Int, goal: Goal? = none, lookahead: Lookahead = :short) -
   claim result.paper.ink == 600 and result.score == Score.new() and not result.is_over()
   claim result.targets.size == 5 and result.patches.is_empty()
   claim every target in result.targets {
-    every cell in target.cells { not result.pen.preview(Lookahead.short.steps).has(cell) }
+    every cell in target.cells { not result.pen.course(Lookahead.short.steps).has(cell) }
   }
 
   var rng = random.new(seed)
@@ -157,21 +157,21 @@ pub fn Round.needs_wider_swing(self) -> Bool {
 }
 
 // The pen's cells for the whole length of the dots. New targets and patches keep off all of these.
-// The screen shows the part that's in `Round.forecast`.
+// The screen shows the part that's in `Round.preview`.
 pub fn Round.course(self) -> List<Cell> {
   claim result.size == @lookahead.steps + 1
   claim every steps, cell in result { cell == @pen.after(steps).cell() }
 
-  @pen.preview(@lookahead.steps)
+  @pen.course(@lookahead.steps)
 }
 
 // Shortening the dots doesn't change where the pen is going, so new patches have to keep off as
 // much of that as the long ones showed.
-fn Round.shown_course(self) -> List<Cell> { @pen.preview(@steps_shown()) }
+fn Round.shown_course(self) -> List<Cell> { @pen.course(@steps_shown()) }
 
 fn Round.steps_shown(self) -> Size { max(@lookahead.steps, @shown_until - @steps_taken) }
 
-// Whether the cell is on the path that the preview has shown, or has been since the last tick.
+// Whether the cell is on the path that the dots have shown, or has been since the last tick.
 spec fn Round.has_shown(self, cell: Cell) -> Bool {
   @course().has(cell) or @shown_course().has(cell) or @previewed.has(cell)
 }
@@ -219,7 +219,7 @@ pub fn Round.apply(edit self, control: Control) {
 }
 
 pub fn Round.tick(edit self) {
-  // A new patch is off the preview as it is now, and as it has been since the last tick.
+  // A new patch is off the course as it is now, and as it has been since the last tick.
   claim every patch in @patches {
     (old @patches).has(patch)
       or every cell in patch.cells { not (old self).has_shown(cell) and not @has_shown(cell) }
@@ -234,7 +234,7 @@ pub fn Round.tick(edit self) {
     (steps == steps_per_tick or @is_over()) and (old self).has_advanced_to(self, steps)
   }
 
-  // A new patch has 15 seconds to go, and a new target is off the preview.
+  // A new patch has 15 seconds to go, and a new target is off the course.
   claim every patch in @patches {
     (old @patches).has(patch) or patch.dries_at == @ticks + 15 * ticks_per_second
   }
@@ -310,8 +310,8 @@ spec fn Round.has_advanced_to(self, later: Round, steps: Int) -> Bool {
     and @has_kept_missed_patches(later, steps)
 }
 
-// The pen has taken the steps that the preview showed, and inked the cell at each of them. It
-// hasn't gone on after coming to rest.
+// The pen has taken these steps of its course, and inked the cell at each of them. It hasn't gone
+// on after coming to rest.
 spec fn Round.has_moved_to(self, later: Round, steps: Int) -> Bool {
   later.pen == @pen.after(steps)
     and later.steps_taken == @steps_taken + steps
@@ -468,8 +468,7 @@ fn Round.step(edit self) {
   @patches.retain(patch => not patch.covers(cell))
 }
 
-// Places the target if it would be on clean paper, and off the preview, so that it has to be
-// earned.
+// Places the target if it would be on clean paper, and off the course, so that it has to be earned.
 fn Round.offer_target(edit self, target: Target) {
   proved require @targets.size < max_targets
   claim identical(self, Round { ..old self, targets: @targets, targets_placed: @targets_placed })
@@ -477,8 +476,8 @@ fn Round.offer_target(edit self, target: Target) {
     or (@targets == old @targets + [target]
       and every cell in target.cells { not @course().has(cell) })
 
-  preview = @course()
-  if target.cells.any(cell => @paper.is_inked(cell) or @is_taken(cell) or preview.has(cell)) {
+  course = @course()
+  if target.cells.any(cell => @paper.is_inked(cell) or @is_taken(cell) or course.has(cell)) {
     return
   }
 

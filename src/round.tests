@@ -38,9 +38,9 @@ test "a round ends if the pen comes to rest with ink to spare" {
 
 test "the pen inks just the cells that the preview showed" (seed: Int) {
   var round = Round.new(seed)
-  preview = round.course()
+  course = round.course()
   for _ in 0..30 { round.tick() }
-  expect Set.of(round.paper.marks.keys()) == Set.of(preview[1..])
+  expect Set.of(round.paper.marks.keys()) == Set.of(course[1..])
 }
 
 test "the drawing has each dot that the pen has visited, and no other" (seed: Int) {
@@ -116,7 +116,7 @@ test "the last drop of ink can still hit a target" {
   expect round.pen.cell() == Cell { column: 1, row: 10 }
 }
 
-test "a round starts with five targets that are apart, and off the preview" (seed: Int) {
+test "a round starts with five targets that are apart, and off the course" (seed: Int) {
   round = Round.new(seed)
   cells = Set.of(round.targets.flat_map(target => target.cells))
   expect cells.size == 15 and not cells.has_any(Set.of(round.course()))
@@ -178,7 +178,7 @@ test "a patch that's never touched is there for exactly 15 seconds, and leaves n
   expect not round.patches.has(patch) and not patch.cells.any(cell => round.paper.is_inked(cell))
 }
 
-test "patches keep appearing, and never where the preview has been" (seed: Int) {
+test "patches keep appearing, and never where the course has been" (seed: Int) {
   var round = Round.new(seed, lookahead: each(Lookahead.all)), rng = random.new(seed), appeared = 0
   for _ in 0..10 * ticks_per_second {
     var shown = round.course()

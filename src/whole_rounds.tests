@@ -29,7 +29,7 @@ fn Onlooker.follow_tick(edit self, game: Round) {
   var targets = copy game.targets, patches = copy game.patches
   @pen = game.pen
 
-  // A tick is 50 ms, which is the first four steps of the preview.
+  // A tick is 50 ms, which is the first four steps of the course.
   for cell in game.course()[1..=4] {
     if @inked.size == 600 or @pen.is_at_rest() { return }
     @pen = @pen.stepped()
@@ -80,11 +80,11 @@ test "an onlooker agrees up to the very step at which the pen comes to rest" {
   expect play_before_onlooker(each(1, 2, 3), 0.0).ending() == :at_rest
 }
 
-// How good a preview looks: it should cross targets, and above all no patches.
+// How good a course looks: it should cross targets, and above all no patches.
 fn promise(game: Round, trial: Pen) -> Int {
-  preview = trial.preview(game.lookahead.steps)
-  targets = game.targets.count(target => preview.any(cell => target.covers(cell)))
-  patches = game.patches.count(patch => preview.any(cell => patch.covers(cell)))
+  course = trial.course(game.lookahead.steps)
+  targets = game.targets.count(target => course.any(cell => target.covers(cell)))
+  patches = game.patches.count(patch => course.any(cell => patch.covers(cell)))
   targets - 2 * patches
 }
 

@@ -1,8 +1,8 @@
-// What a round holds as far as its lookahead, if no key is pressed. The screen shows this as the
-// dots, the green targets and the red patches.
+// The preview: the pen's course, cut off where the round would end, and what it would land on. The
+// screen shows this as the dots, the green targets and the red patches.
 part of round
 
-pub data Forecast {
+pub data Preview {
   // The pen's cell now, and after each step that it will take before the round ends.
   path: List<Cell>,
   hits: List<Target> = [],
@@ -11,18 +11,18 @@ pub data Forecast {
 
 // Plays a copy of the round ahead. Nothing new has to appear in the copy, since new targets and
 // patches keep off the pen's whole course, and so can't change what happens in it.
-pub fn Round.forecast(self) -> Forecast {
+pub fn Round.preview(self) -> Preview {
   // It stops just where the round would end, or else after the dots' whole length.
   claim 1 <= result.path.size <= @lookahead.steps + 1
   claim @goes_on_for(result.path.size - 1)
   claim result.path.size == @lookahead.steps + 1 or @is_over_after(result.path.size - 1)
 
-  claim @is_foreseen_by(result, result.path.size - 1)
+  claim @is_previewed_by(result, result.path.size - 1)
 
-  var ahead = copy self, forecast = Forecast { path: [@pen.cell()] }
+  var ahead = copy self, preview = Preview { path: [@pen.cell()] }
   for steps in 0..@lookahead.steps {
-    invariant forecast.path.size == steps + 1
-    invariant @is_foreseen_by(forecast, steps)
+    invariant preview.path.size == steps + 1
+    invariant @is_previewed_by(preview, steps)
 
     // The copy has the pen and the ink that these steps call for, and hasn't passed the end.
     invariant ahead.pen == @pen.after(steps)
@@ -38,7 +38,7 @@ pub fn Round.forecast(self) -> Forecast {
           and ahead.ticks < patch.dries_at)
     }
 
-    proof ends_when_foreseen(self, ahead, steps)
+    proof ends_when_previewed(self, ahead, steps)
     if ahead.is_over() { break }
     cell = ahead.pen.stepped().cell()
     prove cell == @pen.after(steps + 1).cell()
@@ -48,9 +48,9 @@ pub fn Round.forecast(self) -> Forecast {
     }
 
     proof next_step_inks(self, ahead.patches, steps)
-    forecast.path.push(cell)
-    forecast.hits += ahead.targets.filter(target => target.covers(cell))
-    forecast.smears += ahead.patches.filter(patch => patch.covers(cell))
+    preview.path.push(cell)
+    preview.hits += ahead.targets.filter(target => target.covers(cell))
+    preview.smears += ahead.patches.filter(patch => patch.covers(cell))
     ahead.step()
     proof filter_again(
       @targets,
@@ -62,17 +62,17 @@ pub fn Round.forecast(self) -> Forecast {
     if (steps + 1) % steps_per_tick == 0 { ahead.pass_time() }
   }
 
-  forecast
+  preview
 }
 
-// The forecast has the pen's path, and just the targets and wet patches that it lands on.
-spec fn Round.is_foreseen_by(self, forecast: Forecast, steps: Int) -> Bool {
-  (every step, cell in forecast.path { cell == @pen.after(step).cell() })
+// The preview has the pen's path, and just the targets and wet patches that it lands on.
+spec fn Round.is_previewed_by(self, preview: Preview, steps: Int) -> Bool {
+  (every step, cell in preview.path { cell == @pen.after(step).cell() })
     and (every target: Target {
-      forecast.hits.has(target) == (@targets.has(target) and @pen.crosses(target.cells, steps))
+      preview.hits.has(target) == (@targets.has(target) and @pen.crosses(target.cells, steps))
     })
     and (every patch: Patch {
-      forecast.smears.has(patch) == (@patches.has(patch) and @smears(patch, steps))
+      preview.smears.has(patch) == (@patches.has(patch) and @smears(patch, steps))
     })
 }
 
@@ -131,7 +131,7 @@ spec fn Round.has_spread_ink_to(self, sheet: Paper, steps: Int) -> Bool {
 }
 
 // Each drop inks one cell, so the ink has run out just when 600 cells have called for it.
-proof fn ends_when_foreseen(round: Round, later: Round, steps: Int) {
+proof fn ends_when_previewed(round: Round, later: Round, steps: Int) {
   require later.pen == round.pen.after(steps), round.has_spread_ink_to(later.paper, steps)
   require later.goal == round.goal, later.steps_taken == round.steps_taken + steps
   require later.score.hits == round.hits_after(steps)
