@@ -9,7 +9,7 @@ fn Round.move_pen(edit self) {
 
   claim every patch in @patches { (old @patches).has(patch) }
   claim every target in @targets { (old @targets).has(target) }
-  claim identical(@previewed, old @previewed) and @ticks == old @ticks
+  claim identical(@shown, old @shown) and @ticks == old @ticks
 
   for steps in 0..steps_per_tick {
     invariant (old self).has_moved_to(self, steps)

@@ -62,11 +62,17 @@ pub spec fn Pen.crosses(self, cells: [Cell], steps: Int) -> Bool {
   steps > 0 and (cells.has(@after(steps).cell()) or @crosses(cells, steps - 1))
 }
 
+// Whether the pen is in this cell now, or after any of its next steps, if nobody touches it.
+pub spec fn Pen.has_on_course(self, cell: Cell, length: Int) -> Bool {
+  any steps in 0..=length { @after(steps).cell() == cell }
+}
+
 // The course is where the pen is going if nobody touches it, as if the round couldn't end. It has
 // the pen's cell now, and after each of the next `length` steps.
 pub fn Pen.course(self, length: Size) -> List<Cell> {
   claim result.size == length + 1
   claim every steps, cell in result { cell == @after(steps).cell() }
+  claim every cell: Cell { result.has(cell) == @has_on_course(cell, length) }
 
   var pen = self, cells = List<Cell>()
   for steps in 0..length + 1 {

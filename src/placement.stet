@@ -17,7 +17,6 @@ fn Round.renew_targets_and_patches(edit self) {
         and every cell in patch.cells { not (old self).has_shown(cell) and not @has_shown(cell) })
   }
 
-  @previewed.extend(@shown_course())
   @pass_time()
 
   // If a place doesn't suit, the next tick tries another.
@@ -26,7 +25,6 @@ fn Round.renew_targets_and_patches(edit self) {
   }
 
   if @targets.size < max_targets { @offer_target(shapes.random_target(edit @rng)) }
-  @previewed.clear()
 }
 
 // Moves the clock on by a tick, and removes the patches that have dried.
@@ -52,14 +50,15 @@ fn Round.offer_target(edit self, target: Target) {
   @targets_placed += 1
 }
 
+// Places the patch if it would be off the shown path, and clear of the targets and other patches.
 fn Round.offer_patch(edit self, take patch: Patch) {
   proved require patch.dries_at == @ticks + ticks_to_dry
   claim identical(self, Round { ..old self, patches: @patches, next_patch_at: @next_patch_at })
   claim @patches == old @patches
     or (@patches == old @patches + [old patch]
-      and every cell in (old patch).cells { not @previewed.has(cell) })
+      and every cell in (old patch).cells { not @has_shown(cell) })
 
-  if patch.cells.any(cell => @previewed.has(cell) or @is_taken(cell)) { return }
+  if patch.cells.any(cell => @is_taken(cell)) or @shown.has_any(@pen, patch.cells) { return }
   @patches.push(patch)
   @next_patch_at = @ticks + ticks_between_patches
 }

@@ -8,6 +8,7 @@ import ./pen { Control, Lookahead, Pen }
 import ./pendulum { Notch, Offset, Pendulum, reach }
 import ./score { Score }
 import ./shapes { Patch, Target }
+import ./shown_path { ShownPath }
 
 pub const ticks_per_second = 20
 const steps_per_tick = pendulum.steps_per_second / ticks_per_second
@@ -37,13 +38,7 @@ pub type Round {
 
   // A try is timed by the pen's steps, since `ticks` leaves out the tick in which a round ends.
   pub readonly steps_taken: Size = 0,
-
-  // The cells of each course that's been replaced since the last tick. The screen may still be
-  // showing one of those, so a new patch has to avoid them as well as the current one.
-  previewed: Set<Cell> = Set(),
-
-  // The furthest step that the dots had reached when their length was last switched.
-  shown_until: Size = 0,
+  shown: ShownPath = ShownPath.new(:short),
   rng: random.Rng,
 }
   // Each target that has appeared is either still waiting, or has counted once.
@@ -68,6 +63,9 @@ pub type Round {
 
   // Every patch is still wet, and will have dried 15 seconds from now.
   claim every patch in @patches { @ticks < patch.dries_at <= @ticks + 15 * ticks_per_second }
+
+  // What has been shown reaches at least as far as the dots do now.
+  claim @shown.steps >= @lookahead.steps
 
   // A try never runs past its goal or its 60 seconds.
   claim if @goal is some(goal) {
@@ -96,6 +94,7 @@ pub fn Round.new(seed: Int, goal: Goal? = none, lookahead: Lookahead = :short) -
 
   // This comes last, so that the first targets depend on the seed alone.
   round.lookahead = lookahead
+  round.shown.lengthen_to(lookahead)
   round
 }
 
@@ -165,22 +164,14 @@ pub fn Round.course(self) -> List<Cell> {
   @pen.course(@lookahead.steps)
 }
 
-// Shortening the dots doesn't change where the pen is going, so new patches have to keep off as
-// much of that as the long ones showed.
-fn Round.shown_course(self) -> List<Cell> { @pen.course(@steps_shown()) }
-
-fn Round.steps_shown(self) -> Size { max(@lookahead.steps, @shown_until - @steps_taken) }
-
-// Whether the cell is on the path that the dots have shown, or has been since the last tick.
+// Whether the cell is on the dots now, or on the path that they've shown.
 spec fn Round.has_shown(self, cell: Cell) -> Bool {
-  @course().has(cell) or @shown_course().has(cell) or @previewed.has(cell)
+  @pen.has_on_course(cell, @lookahead.steps) or @shown.has(@pen, cell)
 }
 
-// The pen is on the same path, and as much of it still counts as shown.
-pub spec fn Round.is_remembered_by(self, later: Round) -> Bool {
-  later.pen == @pen
-    and later.steps_shown() >= @steps_shown()
-    and identical(later.previewed, @previewed)
+// The pen is on the same course, and as much of it still counts as shown.
+pub spec fn Round.has_kept_shown_path(self, later: Round) -> Bool {
+  later.pen == @pen and @shown.is_kept_by(later.shown)
 }
 
 pub fn Round.switch_lookahead(edit self) {
@@ -188,15 +179,15 @@ pub fn Round.switch_lookahead(edit self) {
     if (old self).has_shown(cell) { @has_shown(cell) }
   }
 
-  claim @steps_shown() >= max((old self).steps_shown(), (old @lookahead).steps)
+  claim (old self).has_kept_shown_path(self) and @shown.steps >= (old @lookahead).steps
 
   // It takes no time, costs nothing and moves nothing.
-  claim identical(self, Round { ..old self, lookahead: @lookahead, shown_until: @shown_until })
+  claim identical(self, Round { ..old self, lookahead: @lookahead, shown: @shown })
   claim if (old self).is_over() { identical(self, old self) } else { @lookahead != old @lookahead }
 
   if @is_over() { return }
-  @shown_until = @steps_taken + @steps_shown()
   @lookahead = if @lookahead is :short { :long } else { :short }
+  @shown.lengthen_to(@lookahead)
 }
 
 pub fn Round.apply(edit self, control: Control) {
@@ -205,8 +196,8 @@ pub fn Round.apply(edit self, control: Control) {
   }
 
   // A control draws nothing, scores nothing and leaves the pen where it is.
-  claim identical(self, Round { ..old self, pen: @pen, previewed: @previewed })
-  claim @pen.dot() == (old @pen).dot()
+  claim identical(self, Round { ..old self, pen: @pen, shown: @shown })
+  claim @pen.dot() == (old @pen).dot() and @shown.steps == old @shown.steps
   claim if (old self).is_over() {
     identical(self, old self)
   } else {
@@ -214,19 +205,19 @@ pub fn Round.apply(edit self, control: Control) {
   }
 
   if @is_over() { return }
-  @previewed.extend(@shown_course())
+  @shown.keep_course(@pen)
   @pen.apply(control)
 }
 
 pub fn Round.tick(edit self) {
-  // A new patch is off the course as it is now, and as it has been since the last tick.
+  // A new patch is off the shown path, both as it was before this tick and as it is now.
   claim every patch in @patches {
     (old @patches).has(patch)
       or every cell in patch.cells { not (old self).has_shown(cell) and not @has_shown(cell) }
   }
 
   // What has been shown stays shown until the pen has passed it.
-  claim @steps_taken + @steps_shown() >= old @steps_taken + (old self).steps_shown()
+  claim @steps_taken + @shown.steps >= old @steps_taken + old @shown.steps
   claim @lookahead == old @lookahead
 
   // The pen takes a whole tick's steps, or those that are left of the round.
@@ -247,7 +238,11 @@ pub fn Round.tick(edit self) {
   claim if (old self).is_over() { identical(self, old self) }
 
   if @is_over() { return }
-  @previewed.extend(@shown_course())
+  @shown.keep_course(@pen)
+  prove every cell: Cell {
+    if (old self).has_shown(cell) { @shown.replaced.has(cell) }
+  }
+
   @move_pen()
   if @is_over() { return }
 
@@ -262,6 +257,8 @@ pub fn Round.tick(edit self) {
     unfold (old @pen).crosses(target.cells, steps_per_tick) 5
   }
 
+  @shown.advance(steps_per_tick, @lookahead)
   @renew_targets_and_patches()
+  @shown.forget_replaced()
   prove (old self).has_advanced_to(self, steps_per_tick)
 }

@@ -80,7 +80,7 @@ fn press(edit app: App, key: Key, mods: Mods) -> Bool {
   // Until a round ends, a key that neither steers nor leaves it never lets a patch onto the path
   // that the dots have shown.
   claim if old app.phase is not :over and not steers {
-    key == :char('n') or is_yes or (old app.round).is_remembered_by(app.round)
+    key == :char('n') or is_yes or (old app.round).has_kept_shown_path(app.round)
   }
 
   if key is :char('c') and mods is :ctrl { return false }
