@@ -1,5 +1,6 @@
 import system { FakeDisk }
 import tasks
+import ./players { run_to_end }
 
 with Fs, Disk = FakeDisk.new()
 
@@ -34,7 +35,7 @@ test "a series' file has each try's drawing and line, in the order played, and t
   var played = Series.new()
   while not played.is_over() {
     var round = played.next_try(6, :short)
-    while not round.is_over() { round.tick() }
+    run_to_end(edit round)
     played.record(round)
   }
 

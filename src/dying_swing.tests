@@ -3,7 +3,7 @@ import random
 import system { FakeDisk }
 import ./game { Game }
 import ./grid { Cell, Rectangle }
-import ./screen { steering_keys }
+import ./players { random_key }
 
 with Fs, Disk = FakeDisk.new()
 
@@ -35,8 +35,7 @@ test "the hint comes as the last target drops out of reach, and goes with a push
 
 test "the hint gives way to the caption when the round ends" {
   var game = Game.new(6)
-  game.press(" ")
-  while game.app.phase is :playing { game.app.tick() }
+  game.play_with_no_keys()
   expect game.bottom_border() == "╰─── The pen has stopped: 700 points, 5 targets, 5 smears ───╯"
 }
 
@@ -45,7 +44,7 @@ test "left alone, the pen stays in the span, and hits nothing that was out of re
   var game = Game.new(seed), rng = random.new(seed)
   game.press(" ")
   for _ in 0..rng.below(800) {
-    if rng.chance(0.01) { game.press(steering_keys[rng.below(steering_keys.size)]) }
+    if rng.chance(0.01) { game.press(random_key(edit rng)) }
     game.app.tick()
   }
 

@@ -40,11 +40,16 @@ pub fn Game.wait(edit self, time: Duration) {
   }
 }
 
+// Lets the round or the try that's running go on to its end, with no more keys.
+pub fn Game.run_to_end(edit self) {
+  while @app.phase is :playing { @app.tick() }
+}
+
 // Starts the round or the try that's waiting, and lets it run to its end.
 pub fn Game.play_with_no_keys(edit self) {
   expect @app.phase is :ready
   @press(" ")
-  while @app.phase is :playing { @app.tick() }
+  @run_to_end()
 }
 
 // Starts it, and plays for this long at most, with → and then ↓ before the first tick and every 7
@@ -65,15 +70,18 @@ pub fn Game.standing(edit self) -> Text {
     .join(", ")
 }
 
-// Plays round 1 until the ink runs out. The pushes keep the pen from coming to rest first. In some
-// other rounds they would hold it on a loop of old ink for ever.
-pub fn Game.finish(edit self) {
-  @press(" ")
-  while @app.phase is :playing {
-    if @app.round.ticks % 100 == 0 { @app.apply(:push(:across, :forward)) }
-    if @app.round.ticks % 120 == 0 { @app.apply(:push(:down, :forward)) }
-    @app.tick()
+// Round 1, played until the ink has run out. The pushes keep the pen from coming to rest first. It
+// takes no seed, since in some rounds they would hold the pen on a loop of old ink for ever.
+pub fn Game.out_of_ink() -> Game {
+  var game = Game.new(1)
+  game.press(" ")
+  while game.app.phase is :playing {
+    if game.app.round.ticks % 100 == 0 { game.app.apply(:push(:across, :forward)) }
+    if game.app.round.ticks % 120 == 0 { game.app.apply(:push(:down, :forward)) }
+    game.app.tick()
   }
+
+  game
 }
 
 // What a round really does with no keys, for the dots' length. `path` starts at the pen's cell.

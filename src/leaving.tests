@@ -16,7 +16,7 @@ fn running_round() -> Game {
 
 fn ended_round() -> Game {
   var game = running_round()
-  while game.app.phase is :playing { game.app.tick() }
+  game.run_to_end()
   game
 }
 

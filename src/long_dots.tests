@@ -5,7 +5,7 @@ import system { FakeDisk }
 import ./game { Game }
 import ./grid { Cell }
 import ./pen { Lookahead }
-import ./screen { steering_keys }
+import ./players { random_key }
 import ./shapes { Patch }
 
 with Fs, Disk = FakeDisk.new()
@@ -101,7 +101,7 @@ test "after Tab, patches still keep off what the long dots showed" {
   game.press(keys)
   expect game.watch_first_patch() == (4, Cell { column: 44, row: 18 })
   expect game.app.round.score.smears == 0
-  while game.app.phase is :playing { game.app.tick() }
+  game.run_to_end()
   expect game.screen().contains(" The pen has stopped: 600 points, 4 targets, 6 smears ")
 }
 
@@ -123,7 +123,7 @@ test "a patch may appear beyond the short dots, if long ones weren't shown on th
 test "a new try is fresh paper, where the last try's long dots don't count" {
   var game = Game.series(58)
   game.press("ll ssssaaaa")
-  while game.app.phase is :playing { game.app.tick() }
+  game.run_to_end()
   game.press(" ")
   expect game.screen().contains("sheet 1 of 5")
   expect game.watch_first_patch() == (1, Cell { column: 40, row: 9 })
@@ -145,7 +145,7 @@ test "if L is never pressed, a round or a try saves the file that it always did"
     var rng = random.new(seed)
     game.press(" ")
     while game.app.phase is :playing {
-      if rng.chance(0.05) { game.press(steering_keys[rng.below(steering_keys.size)]) }
+      if rng.chance(0.05) { game.press(random_key(edit rng)) }
       game.app.tick()
     }
 

@@ -44,7 +44,7 @@ test "Enter saves the tries that have ended, and leaves the paused one to be sav
   game.expect_leaving_asks()
 
   game.press(" ")
-  while game.app.phase is :playing { game.app.tick() }
+  game.run_to_end()
   expect game.screen().contains(" Cleared: 1,592 points, 6 targets, 4 smears ")
   game.expect_leaving_asks()
   game.press("\r")
@@ -130,7 +130,7 @@ test "a save that failed in a pause is forgotten when that try ends, and has tak
   game.press("   \r")
   expect game.help_line().contains("Not saved: ")
   game.press(" ")
-  while game.app.phase is :playing { game.app.tick() }
+  game.run_to_end()
   expect game.help_line() == "Space next sheet   Enter save the drawings   N new   Q quit"
 
   Fs.free_bytes = 1_000_000

@@ -5,7 +5,8 @@ import extra/tui { Color, Style }
 import ./game { Game, left_alone }
 import ./grid { Cell }
 import ./pen { Lookahead }
-import ./screen { Glyph, cells_showing, paper_shown, steering_keys }
+import ./players { random_key }
+import ./screen { Glyph, cells_showing, paper_shown }
 
 with Fs, Disk = FakeDisk.new()
 
@@ -245,7 +246,7 @@ fn play_and_hold_to_promises(take game: Game, key_chance: F64) -> Game {
   var rng = random.new(game.app.seed), latest = Deque<Game>()
   game.press(" ")
   while game.app.phase is :playing {
-    if rng.chance(key_chance) { game.press(steering_keys[rng.below(steering_keys.size)]) }
+    if rng.chance(key_chance) { game.press(random_key(edit rng)) }
     if rng.chance(key_chance / 5.0) { game.press("l") }
     if game.app.phase is not :playing { break }
     if rng.chance(0.01) or game.is_racing_a_patch() { game.expect_promises_kept() }

@@ -1,18 +1,5 @@
 import ./game { left_alone }
-
-fn Round.finish(edit self) {
-  while not @is_over() { @tick() }
-}
-
-fn random_control(edit rng: random.Rng) -> Control {
-  axis = pen.Axis.all[rng.below(2)]
-  match rng.below(4) {
-    0 => :push(axis, :backward)
-    1 => :push(axis, :forward)
-    2 => :slide(axis, :raise)
-    else => :slide(axis, :lower)
-  }
-}
+import ./players { random_control, run_to_end }
 
 test "a round ends with the last drop, and then nothing changes" {
   var round = Round.new(1)
@@ -32,7 +19,7 @@ test "a round ends with the last drop, and then nothing changes" {
 test "a round ends if the pen comes to rest with ink to spare" {
   swinging = Pendulum.new(:middle, reach / 10)
   var round = Round { ..Round.new(1), pen: Pen { across: swinging, down: swinging } }
-  round.finish()
+  run_to_end(edit round)
   expect round.ending() == :at_rest and round.paper.ink > 0
 }
 
@@ -111,7 +98,7 @@ test "the last drop of ink can still hit a target" {
     round.paper.draw(grid.Dot { x: cell % 60 * 2, y: cell / 60 * 4 })
   }
 
-  round.finish()
+  run_to_end(edit round)
   expect round.ending() == :out_of_ink and round.score.hits == 1
   expect round.pen.cell() == Cell { column: 1, row: 10 }
 }
@@ -300,7 +287,7 @@ test "a try ends at the very step that meets its goal, in the middle of a tick" 
   round.place_target(column, 10)
   var expected = copy round.pen
   while expected.cell().column < column - 1 { expected = expected.stepped() }
-  round.finish()
+  run_to_end(edit round)
   expect round.ending() == :cleared and round.pen == expected
 }
 

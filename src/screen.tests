@@ -6,6 +6,7 @@ import extra/tui { Frame, Style }
 import ./game { Game, left_alone }
 import ./grid { Cell }
 import ./pendulum { Pendulum }
+import ./players { random_key, steering_keys }
 import ./round { Round }
 
 with Fs, Disk = FakeDisk.new()
@@ -87,8 +88,6 @@ fn expect_paper_shows(frame: Frame, round: Round, over_ink: Map<Cell, Glyph>) {
     == []
 }
 
-pub const steering_keys: List<Text> = ["\x1b[A", "\x1b[B", "\x1b[C", "\x1b[D", "a", "d", "s", "w"]
-
 // Plays a round with a random key about every half second, and passes on each new screen.
 fn watch_round(seed: u32, keys: [Text], look: fn(Frame, Round)) {
   var game = Game.new(seed), rng = random.new(seed)
@@ -96,7 +95,7 @@ fn watch_round(seed: u32, keys: [Text], look: fn(Frame, Round)) {
   look(game.frame(), game.app.round)
   while game.app.phase is :playing {
     if rng.chance(0.1) {
-      game.session.send_keys(keys[rng.below(keys.size)])
+      game.session.send_keys(random_key(edit rng, keys))
       look(game.frame(), game.app.round)
     }
 
@@ -119,8 +118,7 @@ test "the paper shows the round and nothing else, after every key and tick" {
 }
 
 test "the ink changes color every 50 drops" {
-  var game = Game.new()
-  game.finish()
+  var game = Game.out_of_ink()
   shown = paper_shown(game.frame())
   colors = game.app.round.paper.marks.keys().map(cell => shown.get(cell)?.style.color)
   for drop in 1..600 {

@@ -1,6 +1,8 @@
+import ./players { run_to_end }
+
 fn Series.play_with_no_keys(edit self, seed: u32) {
   var round = @next_try(seed, :short)
-  while not round.is_over() { round.tick() }
+  run_to_end(edit round)
   @record(round)
 }
 

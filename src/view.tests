@@ -1,3 +1,4 @@
+import io
 import system { FakeDisk }
 import ./game { Game }
 
@@ -68,8 +69,7 @@ test "a stray Q or N doesn't end a round that's being played" {
 }
 
 test "a finished round shows just its drawing, and N starts another" {
-  var game = Game.new()
-  game.finish()
+  var game = Game.out_of_ink()
   game.press(" ")
   expect game.app.phase is :over and not game.screen().contains("◆")
   game.press("ny")
@@ -78,8 +78,7 @@ test "a finished round shows just its drawing, and N starts another" {
 
 test "a round that's left alone ends when the pen stops" {
   var game = Game.new()
-  game.press(" ")
-  while game.app.phase is :playing { game.app.tick() }
+  game.play_with_no_keys()
   expect game.screen().contains(" The pen has stopped: 400 points, 3 targets, 9 smears ")
 }
 
@@ -116,19 +115,13 @@ test "the panel shows the ink, and each weight's place and period" {
   expect lines[20].contains("│ ↑") and lines[20].ends_with("↓")
 }
 
-fn saved_text(name: Str) -> Text {
-  bytes = Fs.files.get(name) else panic("{name} wasn't saved")
-  bytes.utf8() else panic("{name} isn't text")
-}
-
 test "Enter saves just the drawing that's on the screen, with its score, and only once" {
-  var game = Game.new()
-  game.finish()
+  var game = Game.out_of_ink()
   game.press("\r\r")
   screen = game.screen()
   expect screen.contains("Saved as pendulums-1.txt") and Fs.files.size == 1
 
-  text = saved_text("pendulums-1.txt")
+  text = io.read_text("pendulums-1.txt")
   (saved, shown) = (text.lines(), screen.lines())
   expect saved.size == 22
   for row in 0..21 {
@@ -143,15 +136,13 @@ test "Enter saves just the drawing that's on the screen, with its score, and onl
 }
 
 test "N brings the round that its number names, which can be saved in its turn" {
-  var game = Game.new()
-  game.finish()
+  var game = Game.out_of_ink()
   game.press("\rn")
   var second = Game.new(2)
   expect game.screen() == second.screen() and game.screen().contains(" round 2 ")
-  game.press(" ")
-  while game.app.phase is :playing { game.app.tick() }
+  game.play_with_no_keys()
   game.press("\r")
-  expect saved_text("pendulums-2.txt").contains("round 2: ") and Fs.files.size == 2
+  expect io.read_text("pendulums-2.txt").contains("round 2: ") and Fs.files.size == 2
 }
 
 test "a drawing isn't saved before it's finished" {
@@ -162,16 +153,14 @@ test "a drawing isn't saved before it's finished" {
 
 test "saving leaves earlier files alone" {
   for name in ["pendulums-1.txt", "pendulums-1-2.txt"] { Fs.files[name] = copy "mine".bytes }
-  var game = Game.new()
-  game.finish()
+  var game = Game.out_of_ink()
   game.press("\r")
   expect game.screen().contains("Saved as pendulums-1-3.txt")
-  expect saved_text("pendulums-1.txt") == "mine" and saved_text("pendulums-1-2.txt") == "mine"
+  expect io.read_text("pendulums-1.txt") == "mine" and io.read_text("pendulums-1-2.txt") == "mine"
 }
 
 test "a save that fails says so, and can be tried again" {
-  var game = Game.new()
-  game.finish()
+  var game = Game.out_of_ink()
   Fs.free_bytes = 0
   game.press("\r")
   expect game.screen().contains("Not saved: ") and Fs.files.is_empty()

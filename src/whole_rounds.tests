@@ -1,19 +1,9 @@
 // Whole rounds, played through the same calls that the screen makes.
 import random
 import ./grid { Cell }
-import ./pen { Control, Pen }
+import ./pen { Pen }
+import ./players { best_control, random_control }
 import ./round { Round }
-
-const controls: List<Control> = [
-  :push(:across, :backward),
-  :push(:across, :forward),
-  :push(:down, :backward),
-  :push(:down, :forward),
-  :slide(:across, :raise),
-  :slide(:across, :lower),
-  :slide(:down, :raise),
-  :slide(:down, :lower),
-]
 
 // Keeps the books as an onlooker would, from just what's on the screen before each tick.
 type Onlooker {
@@ -57,7 +47,7 @@ fn play_before_onlooker(seed: u32, key_chance: F64) -> Round {
   var game = Round.new(seed), rng = random.new(seed)
   var onlooker = Onlooker { pen: game.pen }
   while not game.is_over() {
-    if rng.chance(key_chance) { game.apply(controls[rng.below(controls.size)]) }
+    if rng.chance(key_chance) { game.apply(random_control(edit rng)) }
     onlooker.follow_tick(game)
     game.tick()
     expect game.pen == onlooker.pen and game.paper.ink == 600 - onlooker.inked.size
@@ -80,27 +70,6 @@ test "an onlooker agrees up to the very step at which the pen comes to rest" {
   expect play_before_onlooker(each(1, 2, 3), 0.0).ending() == :at_rest
 }
 
-// How good a course looks: it should cross targets, and above all no patches.
-fn promise(game: Round, trial: Pen) -> Int {
-  course = trial.course(game.lookahead.steps)
-  targets = game.targets.count(target => course.any(cell => target.covers(cell)))
-  patches = game.patches.count(patch => course.any(cell => patch.covers(cell)))
-  targets - 2 * patches
-}
-
-pub fn best_control(game: Round) -> Control? {
-  var best: Control? = none, best_promise = promise(game, game.pen)
-  for control in controls {
-    var trial = copy game.pen
-    trial.apply(control)
-    if promise(game, trial) > best_promise {
-      (best, best_promise) = (control, promise(game, trial))
-    }
-  }
-
-  best
-}
-
 type Player = idle | mashing | careful
 
 // The total over six rounds, for a player who may press one key every half second.
@@ -112,7 +81,7 @@ fn total_points(player: Player) -> Int {
       if game.ticks % 10 == 0 {
         choice = match player {
           :idle => none
-          :mashing => rng.choice(controls)
+          :mashing => random_control(edit rng)
           :careful => best_control(game)
         }
 

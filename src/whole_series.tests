@@ -4,7 +4,7 @@ import system { FakeDisk }
 import ./game { Game }
 import ./pen { Axis, Control, Pen }
 import ./pendulum { Push }
-import ./whole_rounds { best_control }
+import ./players { best_control }
 
 with Fs, Disk = FakeDisk.new()
 
