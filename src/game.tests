@@ -8,6 +8,16 @@ import ./round { Round }
 import ./shapes { Patch, Target }
 import ./view
 
+// What Q and N ask, in a free round and in a series.
+pub const quit_round_question = "Quit, and lose this drawing?   Y yes   any other key no"
+pub const quit_series_question = "Quit, and lose these drawings?   Y yes   any other key no"
+
+pub const new_round_question =
+  "Start a new round, and lose this drawing?   Y yes   any other key no"
+
+pub const new_series_question =
+  "Start a new series, and lose these drawings?   Y yes   any other key no"
+
 pub data Game { app: App, session: ui.Session }
 
 pub fn Game.new(seed: u32 = 1, lookahead: Lookahead = :short) -> Game {

@@ -1,11 +1,8 @@
 // Q and N, and the question that they ask before a drawing is lost.
 import system { FakeDisk }
-import ./game { Game }
+import ./game { Game, new_round_question, quit_round_question }
 
 with Fs, Disk = FakeDisk.new()
-
-const quit_question = "Quit, and lose this drawing?   Y yes   any other key no"
-const new_question = "Start a new round, and lose this drawing?   Y yes   any other key no"
 
 fn running_round() -> Game {
   var game = Game.new(7)
@@ -27,12 +24,12 @@ test "in a paused round, Q and N ask first, and only Y goes ahead" {
   paused = game.screen()
   expect game.help_line().starts_with("Paused")
   game.press("q")
-  expect not game.session.has_quit() and game.help_line() == quit_question
+  expect not game.session.has_quit() and game.help_line() == quit_round_question
   game.press("q")
   expect game.screen() == paused
 
   game.press("n")
-  expect game.help_line() == new_question
+  expect game.help_line() == new_round_question
   for key in [" ", "y"] {
     game.press(key)
     game.wait(200ms)
@@ -49,11 +46,11 @@ test "in a paused round, Q and N ask first, and only Y goes ahead" {
 test "once a round has ended, Q and N ask until it's saved" {
   var game = ended_round()
   game.press("n")
-  expect game.help_line() == new_question
+  expect game.help_line() == new_round_question
   game.press("\r")
   expect game.help_line().starts_with("Enter save") and Fs.files.is_empty()
   game.press("q")
-  expect game.help_line() == quit_question
+  expect game.help_line() == quit_round_question
 
   game.press("x\r")
   expect Fs.files.has("pendulums-7.txt")
@@ -67,7 +64,7 @@ test "N still asks after a save has failed" {
   var game = ended_round()
   Fs.free_bytes = 0
   game.press("\rn")
-  expect game.help_line() == new_question
+  expect game.help_line() == new_round_question
   game.press("y")
   var next = Game.new(8)
   expect game.screen() == next.screen()
@@ -80,13 +77,13 @@ test "in a window that's too small, the question takes the place of the notice" 
   game.wait(50ms)
   expect game.app.phase is :paused and notice.contains("at least 80 by 24")
   game.press("q")
-  expect game.screen().trim() == quit_question
+  expect game.screen().trim() == quit_round_question
   game.press("x")
   expect game.screen() == notice
 
   // This one is wider than the window, so it has to wrap.
   game.press("n")
-  expect game.screen().words().list() == new_question.words().list()
+  expect game.screen().words().list() == new_round_question.words().list()
   game.press("xqy")
   expect game.session.has_quit()
 }
@@ -100,19 +97,64 @@ test "a key with Ctrl, Alt or Shift is an answer like any other, and Ctrl-Y isn'
   expect game.screen() == paused and not game.session.has_quit()
 }
 
+test "a pasted y isn't an answer, and a typed one still is" {
+  var game = Game.new(7)
+  game.press(" qq")
+  game.press("\x1b[200~y\x1b[201~")
+  expect game.help_line() == quit_round_question and not game.session.has_quit()
+  game.press("Y")
+  expect game.session.has_quit()
+}
+
+test "after the last free round, N brings up round 0" {
+  var game = Game.new(4_294_967_295)
+  game.press("n")
+  game.expect_same_screen(Game.new(0))
+}
+
+// The inked cells of each drawing that the game still has, whether it has ended or is under way.
+fn Game.drawings_held(self) -> List<Int> {
+  if @session.has_quit() { return [] }
+  var drawings = List<Int>()
+  if @app.series is some(series) {
+    drawings = series.tries.map(played => played.round.paper.marks.size)
+  }
+
+  is_among_tries = @app.series is not none and @app.phase is :over
+  if @app.phase is not :ready and not is_among_tries { drawings.push(@app.round.paper.marks.size) }
+  drawings
+}
+
+// How many drawings are in the longest of this round's or this series' files.
+fn Game.drawings_on_disk(self) -> Int {
+  kind = if @app.series is none { "round" } else { "series" }
+  texts = Fs.files.values().filter(text => text.contains(", {kind} {@app.seed}: "))
+  texts.map(text => text.count(byte => byte == '\n') / 22).max() else 0
+}
+
+fn Game.is_asking(edit self) -> Bool {
+  @screen()
+    .contains(if @app.series is none { "lose this drawing?" } else { "lose these drawings?" })
+}
+
 // Tries every run of up to `depth` keys. It goes by the screen and the disk, and not by what the
 // game believes is saved or asked.
 fn explore(game: Game, depth: Int) {
   if depth == 0 or game.session.has_quit() { return }
   var before = copy game
-  is_asking = before.screen().contains("lose this drawing?")
-  (files, inked) = (copy Fs.files, game.app.round.paper.marks.size)
-  is_at_stake = inked > 0 and not files.has("pendulums-{game.app.seed}.txt")
-  for key in ["q", "n", "y", " ", "\r", "w", "l", "\x1by"] {
+  (files, held, is_asking) = (copy Fs.files, game.drawings_held(), before.is_asking())
+  ended = held.size - if game.app.phase is :playing | :paused { 1 } else { 0 }
+  is_at_stake = held.size > game.drawings_on_disk()
+  is_idle = not is_asking and game.app.phase is not :playing
+  for key in ["q", "n", "y", " ", "\r", "\t", "w", "l", "\x1by"] {
     var after = copy before
     after.press(key)
-    is_gone = after.session.has_quit() or after.app.round.paper.marks.size < inked
+    is_gone = after.drawings_held().size < held.size or after.drawings_held().sum() < held.sum()
     if is_at_stake { expect (key, is_gone) == (key, is_asking and key == "y") }
+    expect (key, after.is_asking()) == (key, is_at_stake and is_idle and key is "q" | "n")
+
+    // Enter keeps just the drawings that have ended.
+    if key == "\r" and is_idle and Fs.free_bytes > 0 { expect after.drawings_on_disk() == ended }
     explore(after, depth - 1)
     Fs.files = files
   }
@@ -129,43 +171,6 @@ test "whatever is pressed, an unsaved drawing is lost just when Y answers the qu
   explore(game, 3)
 }
 
-// How many drawings the game could still save: those that have ended, and any that's under way.
-fn Game.drawings_held(self) -> Int {
-  if @session.has_quit() { return 0 }
-  (@app.series?.tries.size else 0) + if @app.phase is :playing | :paused { 1 } else { 0 }
-}
-
-// How many tries are in the longest of this series' files.
-fn Game.drawings_on_disk(self) -> Int {
-  texts = Fs.files.values().filter(text => text.contains(", series {@app.seed}: "))
-  texts.map(text => text.count(byte => byte == '\n') / 22).max() else 0
-}
-
-// The same for a series. And unless a try is running, Enter keeps just the tries that have ended.
-fn explore_series(game: Game, depth: Int) {
-  if depth == 0 or game.session.has_quit() { return }
-  var before = copy game
-  is_asking = before.screen().contains("lose these drawings?")
-  files = copy Fs.files
-  is_at_stake = game.drawings_held() > game.drawings_on_disk()
-  can_save = not is_asking and game.app.phase is not :playing and Fs.free_bytes > 0
-  for key in ["q", "n", "y", " ", "\r", "\t", "l"] {
-    var after = copy before
-    after.press(key)
-    is_gone = after.drawings_held() < game.drawings_held()
-    if is_at_stake { expect (key, is_gone) == (key, is_asking and key == "y") }
-    should_ask =
-      is_at_stake and key is "q" | "n" and not is_asking and game.app.phase is not :playing
-    expect (key, after.screen().contains("lose these drawings?")) == (key, should_ask)
-    if key == "\r" and can_save {
-      expect after.drawings_on_disk() == game.app.series?.tries.size
-    }
-
-    if after.app.series is not none { explore_series(after, depth - 1) }
-    Fs.files = files
-  }
-}
-
 test "whatever is pressed in a series, Q and N ask just when a try is unsaved, and only Y loses it" {
   set_time_limit(120s)
   (seed, tries) = each((6, 1), (6, 2), (8, 3))
@@ -178,20 +183,5 @@ test "whatever is pressed in a series, Q and N ask just when a try is unsaved, a
   // Two Spaces start the next try, if there is one.
   game.press(each("", "  "))
   if each(false, true) { Fs.free_bytes = 0 }
-  explore_series(game, 3)
-}
-
-test "a pasted y isn't an answer, and a typed one still is" {
-  var game = Game.new(7)
-  game.press(" qq")
-  game.press("\x1b[200~y\x1b[201~")
-  expect game.help_line() == quit_question and not game.session.has_quit()
-  game.press("Y")
-  expect game.session.has_quit()
-}
-
-test "after the last free round, N brings up round 0" {
-  var game = Game.new(4_294_967_295)
-  game.press("n")
-  game.expect_same_screen(Game.new(0))
+  explore(game, 3)
 }

@@ -1,12 +1,10 @@
 // Enter, while a later try of a series is paused.
 import io
 import system { FakeDisk, FsError }
-import ./game { Game }
+import ./game { Game, new_series_question, quit_series_question }
 
 with Fs, Disk = FakeDisk.new()
 
-const quit_question = "Quit, and lose these drawings?   Y yes   any other key no"
-const new_question = "Start a new series, and lose these drawings?   Y yes   any other key no"
 const saved_line = "Paused   Space resume   Saved as pendulums-series-6.txt   L long dots"
 
 fn first_sheet_cleared() -> Game {
@@ -17,7 +15,7 @@ fn first_sheet_cleared() -> Game {
 
 // Presses Q and N, and takes each question away again.
 fn Game.expect_leaving_asks(edit self) {
-  for (key, question) in [("q", quit_question), ("n", new_question)] {
+  for (key, question) in [("q", quit_series_question), ("n", new_series_question)] {
     @press(key)
     expect @help_line() == question
     @press("x")

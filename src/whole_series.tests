@@ -1,7 +1,7 @@
 // Series, played by the keys and judged by the screen and the disk.
 import io
 import system { FakeDisk }
-import ./game { Game }
+import ./game { Game, new_series_question, quit_series_question }
 import ./pen { Axis, Control, Pen }
 import ./pendulum { Push }
 import ./players { best_control }
@@ -51,8 +51,7 @@ test "a series is saved once after each try, and N asks while a sheet waits" {
   expect second.lines().size == 45 and second.lines()[..22] == first.lines()[..22]
 
   game.press(" n")
-  expect game.help_line()
-    == "Start a new series, and lose these drawings?   Y yes   any other key no"
+  expect game.help_line() == new_series_question
   game.press("y")
   game.expect_same_screen(Game.series(11))
   expect Fs.files.size == 2
@@ -78,7 +77,7 @@ test "a save that fails can be tried again, and until then Q asks" {
   expect game.help_line()
     == "Not saved: the disk is full   Enter retry   Space next sheet   N new   Q quit"
   game.press("q")
-  expect game.help_line() == "Quit, and lose these drawings?   Y yes   any other key no"
+  expect game.help_line() == quit_series_question
   Fs.free_bytes = 1_000_000
   game.press("x\r")
   expect game.help_line().starts_with("Saved as pendulums-series-6.txt")
