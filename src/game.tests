@@ -1,11 +1,11 @@
 // The view, running with no terminal, for tests to play and look at.
 import extra/term_ui as ui
-import extra/tui { Frame }
+import extra/tui { Color, Frame }
 import ./app { App }
+import ./glyphs { Glyph, cells_showing, paper_shown }
 import ./grid { Cell }
+import ./outcome { left_alone }
 import ./pen { Lookahead }
-import ./round { Round }
-import ./shapes { Patch, Target }
 import ./view
 
 // What Q and N ask, in a free round and in a series.
@@ -33,10 +33,6 @@ pub fn Game.frame(edit self) -> Frame {
 }
 
 pub fn Game.screen(edit self) -> Text { @frame().text() }
-
-pub fn Game.help_line(edit self) -> Text { @screen().lines()[23].trim() }
-
-pub fn Game.expect_same_screen(edit self, take other: Game) { expect @screen() == other.screen() }
 
 pub fn Game.press(edit self, keys: Str) {
   @session.send_keys(keys)
@@ -72,14 +68,6 @@ pub fn Game.play_with_pushes(edit self, time: Duration) {
   }
 }
 
-// The four lines of the panel that say how a series stands, with single spaces.
-pub fn Game.standing(edit self) -> Text {
-  @screen()
-    .lines()[3..7]
-    .map(line => line.split_text("│").list()[2].words().list().join(" "))
-    .join(", ")
-}
-
 // Round 1, played until the ink has run out. The pushes keep the pen from coming to rest first. It
 // takes no seed, since in some rounds they would hold the pen on a loop of old ink for ever.
 pub fn Game.out_of_ink() -> Game {
@@ -94,27 +82,66 @@ pub fn Game.out_of_ink() -> Game {
   game
 }
 
-// What a round really does with no keys, for the dots' length. `path` starts at the pen's cell.
-pub data Outcome { path: Set<Cell>, counted: Set<Target> = Set(), smeared: Set<Patch> = Set() }
+// A free round that has run this long with no keys.
+pub fn Game.with_no_keys(seed: u32, time: Duration) -> Game {
+  var game = Game.new(seed)
+  game.press(" ")
+  for _ in 0..time.ms() / 50 { game.app.tick() }
+  game
+}
 
-// Finds out by playing a copy of the round, so it shares nothing with the preview.
-pub fn left_alone(round: Round) -> Outcome {
-  var later = copy round, outcome = Outcome { path: Set.of([round.pen.cell()]) }
-  ticks = if round.lookahead is :long { 60 } else { 30 }
-  for _ in 0..ticks {
-    var pen = copy later.pen
-    (targets, patches) = (later.targets, later.patches)
-    later.tick()
-    while pen != later.pen {
-      pen = pen.stepped()
-      outcome.path.add(pen.cell())
-      outcome.smeared.extend(patches.filter(patch => patch.cells.has(pen.cell())))
-    }
+pub fn Game.help_line(edit self) -> Text { @screen().lines()[23].trim() }
 
-    outcome.counted.extend(targets.filter(target => not later.targets.has(target)))
-  }
+// The four lines of the panel that say how a series stands, with single spaces.
+pub fn Game.standing(edit self) -> Text {
+  @screen()
+    .lines()[3..7]
+    .map(line => line.split_text("│").list()[2].words().list().join(" "))
+    .join(", ")
+}
 
-  expect outcome.counted.size == later.score.hits - round.score.hits
-  expect outcome.smeared.size == later.score.smears - round.score.smears
-  outcome
+// The 21 rows inside the border.
+pub fn Game.paper_rows(edit self) -> List<Text> {
+  @screen().lines()[1..22].map(line => "{line.split_text("│").list()[1].trim_end()}")
+}
+
+pub fn Game.glyph_at(edit self, column: grid.Column, row: grid.Row) -> Glyph {
+  paper_shown(@frame()).get(Cell { column, row }) else Glyph { char: ' ' }
+}
+
+// The color of the target whose middle is here.
+pub fn Game.target_color(edit self, column: grid.Column, row: grid.Row) -> Color {
+  glyph = @glyph_at(column, row)
+  expect glyph.char == 'o'
+  glyph.style.color
+}
+
+pub fn Game.cells_with(edit self, char: Char) -> Set<Cell> {
+  cells_showing(paper_shown(@frame()), glyph => glyph.char == char)
+}
+
+pub fn Game.shows_color(edit self, color: Color) -> Bool {
+  paper_shown(@frame()).any((_, glyph) => glyph.style.color == color)
+}
+
+pub fn Game.expect_same_screen(edit self, take other: Game) { expect @screen() == other.screen() }
+
+// Holds the screen to what happens if no key is pressed from now on.
+pub fn Game.expect_promises_kept(edit self) {
+  shown = paper_shown(@frame())
+  outcome = left_alone(@app.round)
+  green = cells_showing(shown, glyph => glyph.style.color is :green)
+  expect green == Set.of(outcome.counted.keys().flat_map(target => target.cells))
+  red = cells_showing(shown, glyph => glyph.style.color is :red)
+  expect red == Set.of(outcome.smeared.keys().flat_map(patch => patch.cells))
+  expect cells_showing(shown, glyph => glyph.char == '!') == red.intersection(outcome.path)
+
+  // The dots are the pen's whole path and no more, though a green target hides those under it.
+  dots = cells_showing(shown, glyph => glyph.char is '·' | '◆' | '!')
+  expect dots == outcome.path.difference(green)
+}
+
+pub fn Game.expect_dots_end_at(edit self, column: grid.Column, row: grid.Row) {
+  expect @app.round.preview().path.last() == Cell { column, row }
+  @expect_promises_kept()
 }

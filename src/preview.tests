@@ -1,12 +1,12 @@
 // The preview's promises: what the dots and colors say will happen, set beside what then does.
 import random
 import system { FakeDisk }
-import extra/tui { Color, Style }
-import ./game { Game, left_alone }
+import extra/tui { Style }
+import ./game { Game }
+import ./glyphs { Glyph }
 import ./grid { Cell }
 import ./pen { Lookahead }
 import ./players { random_key }
-import ./screen { Glyph, cells_showing, paper_shown }
 
 with Fs, Disk = FakeDisk.new()
 
@@ -14,28 +14,6 @@ fn with_pushes(seed: u32, time: Duration) -> Game {
   var game = Game.new(seed)
   game.play_with_pushes(time)
   game
-}
-
-fn with_no_keys(seed: u32, time: Duration) -> Game {
-  var game = Game.new(seed)
-  game.press(" ")
-  for _ in 0..time.ms() / 50 { game.app.tick() }
-  game
-}
-
-fn Game.glyph_at(edit self, column: grid.Column, row: grid.Row) -> Glyph {
-  paper_shown(@frame()).get(Cell { column, row }) else Glyph { char: ' ' }
-}
-
-// The color of the target whose middle is here.
-fn Game.target_color(edit self, column: grid.Column, row: grid.Row) -> Color {
-  glyph = @glyph_at(column, row)
-  expect glyph.char == 'o'
-  glyph.style.color
-}
-
-fn Game.cells_with(edit self, char: Char) -> Set<Cell> {
-  cells_showing(paper_shown(@frame()), glyph => glyph.char == char)
 }
 
 // The cells that the pen would go on to after this one, if the round didn't end there.
@@ -82,7 +60,7 @@ test "a target that the last drop will hit is green" {
 }
 
 test "a patch that will have dried isn't red, and the dots go over it" {
-  var game = with_no_keys(24, 57s)
+  var game = Game.with_no_keys(24, 57s)
   patch = game.app.round.patches.first_where(patch => patch.covers(Cell { column: 26, row: 11 }))
     else panic("there's no patch there")
   crossing = Cell { column: 25, row: 10 }
@@ -98,7 +76,7 @@ test "a patch that will have dried isn't red, and the dots go over it" {
 }
 
 test "a patch is red if the pen reaches it on the last step before it dries" {
-  var game = with_no_keys(126, 38.5s)
+  var game = Game.with_no_keys(126, 38.5s)
   expect game.glyph_at(43, 10).style == Style { color: :red, dim: true }
   expect game.app.round.score.smears == 3
   game.wait(1.5s)
@@ -106,7 +84,7 @@ test "a patch is red if the pen reaches it on the last step before it dries" {
 }
 
 test "the dots stop at the target that will clear the sheet, and nothing beyond is lit" {
-  var game = Game.series(316), free = with_no_keys(316, 9s)
+  var game = Game.series(316), free = Game.with_no_keys(316, 9s)
   game.press(" ")
   game.wait(9s)
   expect game.standing().starts_with("Targets 3 of 4") and game.target_color(28, 16) == :green
@@ -132,15 +110,6 @@ test "the dots stop where the time will run out, and a target beyond them is yel
   expect game.standing() == "Targets 3 of 4, Seconds left 0, Misses 1 of 3, Total 0"
 }
 
-fn Game.expect_dots_end_at(edit self, column: grid.Column, row: grid.Row) {
-  expect @app.round.preview().path.last() == Cell { column, row }
-  @expect_promises_kept()
-}
-
-fn Game.shows_color(edit self, color: Color) -> Bool {
-  paper_shown(@frame()).any((_, glyph) => glyph.style.color == color)
-}
-
 test "before the start, L lengthens the dots, and the targets that they turn green count" {
   var game = Game.new(13)
   expect game.glyph_at(56, 18).char == '◆' and not game.shows_color(:green)
@@ -155,7 +124,7 @@ test "before the start, L lengthens the dots, and the targets that they turn gre
 }
 
 test "in a pause, L shows more at once, and a second L brings back the first screen" {
-  var game = with_no_keys(6, 16s)
+  var game = Game.with_no_keys(6, 16s)
   game.press(" ")
   first = game.frame().runs()
   game.expect_dots_end_at(29, 14)
@@ -169,7 +138,7 @@ test "in a pause, L shows more at once, and a second L brings back the first scr
 }
 
 test "the long dots go over a patch that will have dried, though it hasn't begun to fade" {
-  var game = with_no_keys(29, 22s)
+  var game = Game.with_no_keys(29, 22s)
   game.press("l")
   game.expect_dots_end_at(46, 13)
   expect game.glyph_at(48, 12) == Glyph { char: '≈', style: Style { color: :cyan } }
@@ -177,7 +146,7 @@ test "the long dots go over a patch that will have dried, though it hasn't begun
 }
 
 test "the long dots stop at the target that will clear the sheet" {
-  var game = Game.series(54), free = with_no_keys(54, 26s)
+  var game = Game.series(54), free = Game.with_no_keys(54, 26s)
   game.press(" ")
   game.wait(26s)
   game.press("l")
@@ -210,21 +179,6 @@ test "L does nothing once a try has ended, and at a question only takes that awa
   expect game.help_line().starts_with("Quit, and lose these drawings?")
   game.press("l")
   expect game.screen() == waiting and waiting.contains("sheet 2 of 5")
-}
-
-// Holds the screen to what happens if no key is pressed from now on.
-fn Game.expect_promises_kept(edit self) {
-  shown = paper_shown(@frame())
-  outcome = left_alone(@app.round)
-  green = cells_showing(shown, glyph => glyph.style.color is :green)
-  expect green == Set.of(outcome.counted.keys().flat_map(target => target.cells))
-  red = cells_showing(shown, glyph => glyph.style.color is :red)
-  expect red == Set.of(outcome.smeared.keys().flat_map(patch => patch.cells))
-  expect cells_showing(shown, glyph => glyph.char == '!') == red.intersection(outcome.path)
-
-  // The dots are the pen's whole path and no more, though a green target hides those under it.
-  dots = cells_showing(shown, glyph => glyph.char is '·' | '◆' | '!')
-  expect dots == outcome.path.difference(green)
 }
 
 // A little more than the dots' length.

@@ -1,4 +1,4 @@
-import ./game { left_alone }
+import ./outcome { left_alone }
 import ./players { random_control, run_to_end }
 
 test "a round ends with the last drop, and then nothing changes" {

@@ -3,36 +3,15 @@
 import random
 import system { FakeDisk }
 import extra/tui { Frame, Style }
-import ./game { Game, left_alone }
+import ./game { Game }
+import ./glyphs { Glyph, cells_showing, panel_shown, paper_shown }
 import ./grid { Cell }
+import ./outcome { left_alone }
 import ./pendulum { Pendulum }
 import ./players { random_key, steering_keys }
 import ./round { Round }
 
 with Fs, Disk = FakeDisk.new()
-
-pub data Glyph { char: Char, style: Style = Style {} }
-
-// What's in the 21 rows from `top` and the `width` columns from `left`, less the blank cells.
-fn glyphs_in(frame: Frame, left: Int, top: Int, width: Int) -> Map<Cell, Glyph> {
-  var shown = Map<Cell, Glyph>()
-  for row, runs in frame.runs()[top..top + 21] {
-    var column = -left
-    for run in runs {
-      for char in run.text.chars {
-        if 0 <= column < width and char != ' ' {
-          shown[Cell { column, row }] = Glyph { char, style: run.style }
-        }
-
-        column += 1
-      }
-    }
-  }
-
-  shown
-}
-
-pub fn paper_shown(frame: Frame) -> Map<Cell, Glyph> { glyphs_in(frame, 1, 1, 60) }
 
 // All that should be over the ink. Where two things share a cell, the later one shows.
 fn expected_over_ink(round: Round) -> Map<Cell, Glyph> {
@@ -134,10 +113,6 @@ test "a larger window shows the same screen in its middle" {
   for row, line in small.lines() { expect large.lines()[3 + row] == " ".repeat(10) + line }
 }
 
-pub fn cells_showing(shown: Map<Cell, Glyph>, is_wanted: fn(Glyph) -> Bool) -> Set<Cell> {
-  Set.of(shown.filter_map((cell, glyph) => if is_wanted(glyph) { cell } else { none }))
-}
-
 // The dots, the pen itself, and the marks that stand in for dots on a patch or a target.
 fn Glyph.is_on_course(self) -> Bool { @char is '·' | '◆' | '!' or @style.color is :green }
 
@@ -178,8 +153,6 @@ test "if no key is pressed, the pen inks each dot that was shown and no other ce
   expect Set.of(game.app.round.paper.marks.keys()).union(start) == dots.union(start)
   expect start.size == 1 and not dots.is_empty()
 }
-
-fn panel_shown(frame: Frame) -> Map<Cell, Glyph> { glyphs_in(frame, 63, 0, 17) }
 
 fn panel_line(shown: Map<Cell, Glyph>, row: grid.Row) -> Text {
   var line = ""

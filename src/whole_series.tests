@@ -203,11 +203,6 @@ test "in a running try N does nothing, and Q only pauses, which stops the time" 
   expect game.app.seed == 6 and game.standing().contains("Seconds left 59")
 }
 
-// The 21 rows inside the border.
-fn Game.paper_rows(edit self) -> List<Text> {
-  @screen().lines()[1..22].map(line => "{line.split_text("│").list()[1].trim_end()}")
-}
-
 fn Game.results(edit self) -> List<Text> {
   @paper_rows().filter(row => not row.is_empty()).map(row => "{row.trim()}")
 }
