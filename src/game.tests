@@ -6,6 +6,7 @@ import ./glyphs { Glyph, cells_showing, paper_shown }
 import ./grid { Cell }
 import ./outcome { left_alone }
 import ./pen { Lookahead }
+import ./players { best_control }
 import ./view
 
 // What Q and N ask, in a free round and in a series.
@@ -68,6 +69,25 @@ pub fn Game.play_with_pushes(edit self, time: Duration) {
   }
 }
 
+// Plays the try that's waiting, and steers it by the preview.
+pub fn Game.steer(edit self) {
+  @press(" ")
+  while @app.phase is :playing {
+    if @app.round.ticks % 2 == 0 and best_control(@app.round) is some(control) {
+      @app.apply(control)
+    }
+
+    @app.tick()
+  }
+}
+
+// Series 6, whose first sheet is cleared with no keys.
+pub fn Game.first_sheet_cleared() -> Game {
+  var game = Game.series(6)
+  game.play_with_no_keys()
+  game
+}
+
 // Round 1, played until the ink has run out. The pushes keep the pen from coming to rest first. It
 // takes no seed, since in some rounds they would hold the pen on a loop of old ink for ever.
 pub fn Game.out_of_ink() -> Game {
@@ -103,6 +123,10 @@ pub fn Game.standing(edit self) -> Text {
 // The 21 rows inside the border.
 pub fn Game.paper_rows(edit self) -> List<Text> {
   @screen().lines()[1..22].map(line => "{line.split_text("│").list()[1].trim_end()}")
+}
+
+pub fn Game.results(edit self) -> List<Text> {
+  @paper_rows().filter(row => not row.is_empty()).map(row => "{row.trim()}")
 }
 
 pub fn Game.glyph_at(edit self, column: grid.Column, row: grid.Row) -> Glyph {

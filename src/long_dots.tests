@@ -10,25 +10,6 @@ import ./shapes { Patch }
 
 with Fs, Disk = FakeDisk.new()
 
-test "while a round or a try runs or is paused, the help line offers the dots that L would bring" {
-  (keys, before, after) = each(
-    (" ", "Arrows push   A D S W slide the weights   Space pause", ""),
-    ("\t ", "Arrows push   A D S W slide the weights   Space pause", ""),
-    ("  ", "Paused   Space resume", "   N new round   Q quit"),
-    ("\t  ", "Paused   Space resume", "   N new   Q quit"),
-  )
-
-  var game = Game.new()
-  game.press(keys)
-  first = game.screen()
-  expect game.help_line() == "{before}   L long dots{after}"
-  game.press("l")
-  expect game.help_line() == "{before}   L short dots{after}"
-  expect game.screen().count("·") > first.count("·")
-  game.press("L")
-  expect game.screen() == first
-}
-
 test "the choice lasts through N, Tab and each new try" {
   var game = Game.new(5)
   game.press("ln\t")

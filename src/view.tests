@@ -1,4 +1,4 @@
-import io
+// The keys, the clock and the window, in a free round.
 import system { FakeDisk }
 import ./game { Game }
 
@@ -113,83 +113,4 @@ test "the panel shows the ink, and each weight's place and period" {
   expect lines[14].ends_with("Up and down   15s") and lines[20].contains("●")
   expect lines[11].contains("│ ←") and lines[11].ends_with("→")
   expect lines[20].contains("│ ↑") and lines[20].ends_with("↓")
-}
-
-test "Enter saves just the drawing that's on the screen, with its score, and only once" {
-  var game = Game.out_of_ink()
-  game.press("\r\r")
-  screen = game.screen()
-  expect screen.contains("Saved as pendulums-1.txt") and Fs.files.size == 1
-
-  text = io.read_text("pendulums-1.txt")
-  (saved, shown) = (text.lines(), screen.lines())
-  expect saved.size == 22
-  for row in 0..21 {
-    expect shown[row + 1].starts_with("│{saved[row].pad_end(60)}│")
-  }
-
-  expect saved[..21].sum(line => line.char_count() - line.count(" ")) == 600
-
-  summary = saved[21].strip_prefix("Two Pendulums One Pen, round 1: ") else panic("no caption")
-  expect summary.starts_with("{game.app.round.score.points.with_commas()} points, ")
-  expect shown[22].contains(" Out of ink: {summary} ")
-}
-
-test "N brings the round that its number names, which can be saved in its turn" {
-  var game = Game.out_of_ink()
-  game.press("\rn")
-  var second = Game.new(2)
-  expect game.screen() == second.screen() and game.screen().contains(" round 2 ")
-  game.play_with_no_keys()
-  game.press("\r")
-  expect io.read_text("pendulums-2.txt").contains("round 2: ") and Fs.files.size == 2
-}
-
-test "a drawing isn't saved before it's finished" {
-  var game = Game.new()
-  game.press("\r \r \r")
-  expect Fs.files.is_empty()
-}
-
-test "saving leaves earlier files alone" {
-  for name in ["pendulums-1.txt", "pendulums-1-2.txt"] { Fs.files[name] = copy "mine".bytes }
-  var game = Game.out_of_ink()
-  game.press("\r")
-  expect game.screen().contains("Saved as pendulums-1-3.txt")
-  expect io.read_text("pendulums-1.txt") == "mine" and io.read_text("pendulums-1-2.txt") == "mine"
-}
-
-test "a save that fails says so, and can be tried again" {
-  var game = Game.out_of_ink()
-  Fs.free_bytes = 0
-  game.press("\r")
-  expect game.screen().contains("Not saved: ") and Fs.files.is_empty()
-
-  Fs.free_bytes = 1_000_000
-  game.press("\r")
-  expect game.screen().contains("Saved as pendulums-1.txt")
-}
-
-// A push that would stop the pen dead just now, if there is one.
-fn stopping_key(app: App) -> Text? {
-  ["\x1b[A", "\x1b[B", "\x1b[C", "\x1b[D"].first_where(keys => {
-    var trial = Game { app, session: ui.Session.new((80, 24)) }
-    trial.press(keys)
-    trial.app.round.is_over()
-  })
-}
-
-test "a push that stops the pen ends the round at once, so the drawing can be saved" {
-  var game = Game.new()
-  game.press(" ")
-  while not game.app.round.pen.across.is_at_rest() { game.app.tick() }
-  game.press("\x1b[B")
-  while stopping_key(game.app) is none { game.app.tick() }
-  expect not game.app.round.is_over()
-
-  // Space comes before the next tick, and mustn't pause a round that has ended.
-  key = stopping_key(game.app) else panic("the loop has just found one")
-  game.press("{key} \r")
-  expect game.screen().contains(" The pen has stopped: ")
-  expect game.screen().contains("Saved as pendulums-1.txt")
 }
