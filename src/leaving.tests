@@ -17,6 +17,24 @@ fn ended_round() -> Game {
   game
 }
 
+test "a stray Q or N doesn't end a round that's being played" {
+  var game = Game.new()
+  game.press(" nq")
+  expect game.app.seed == 1 and game.app.phase is :paused and not game.session.has_quit()
+  game.press("qy")
+  expect game.session.has_quit()
+}
+
+test "in a running try N does nothing, and Q only pauses, which stops the time" {
+  var game = Game.series(6)
+  game.press(" n")
+  game.wait(1s)
+  game.press("q")
+  game.wait(2s)
+  expect game.help_line() == "Paused   Space resume   L long dots   N new   Q quit"
+  expect game.app.seed == 6 and game.standing().contains("Seconds left 59")
+}
+
 test "in a paused round, Q and N ask first, and only Y goes ahead" {
   var game = running_round()
   before = game.app.round
@@ -110,6 +128,12 @@ test "after the last free round, N brings up round 0" {
   var game = Game.new(4_294_967_295)
   game.press("n")
   game.expect_same_screen(Game.new(0))
+}
+
+test "before a series has begun, N goes on by five at once, and wraps" {
+  var game = Game.series(4_294_967_293)
+  game.press("n")
+  game.expect_same_screen(Game.series(2))
 }
 
 // The inked cells of each drawing that the game still has, whether it has ended or is under way.

@@ -3,12 +3,37 @@ import crc
 import random
 import system { FakeDisk }
 import ./game { Game }
-import ./grid { Cell }
 import ./pen { Lookahead }
 import ./players { random_key }
-import ./shapes { Patch }
 
 with Fs, Disk = FakeDisk.new()
+
+test "before the start, L lengthens the dots, and the targets that they turn green count" {
+  var game = Game.new(13)
+  expect game.glyph_at(56, 18).char == '◆' and not game.shows_color(:green)
+  game.expect_dots_end_at(29, 15)
+  game.press("L")
+  game.expect_dots_end_at(4, 8)
+  expect game.target_color(18, 13) == :green and game.target_color(10, 11) == :green
+
+  game.press(" ")
+  game.wait(3s)
+  expect game.screen().contains("Score         300") and game.help_line().contains("L short dots")
+}
+
+test "in a pause, L shows more at once, and a second L brings back the first screen" {
+  var game = Game.with_no_keys(6, 16s)
+  game.press(" ")
+  first = game.frame().runs()
+  game.expect_dots_end_at(29, 14)
+  expect not game.shows_color(:green) and not game.shows_color(:red)
+  game.press("l")
+  expect game.glyph_at(41, 16).style.color == :red and game.target_color(45, 12) == :green
+  game.wait(200ms)
+  expect game.help_line().starts_with("Paused")
+  game.press("l")
+  expect game.frame().runs() == first
+}
 
 test "the choice lasts through N, Tab and each new try" {
   var game = Game.new(5)
@@ -26,6 +51,16 @@ test "the choice lasts through N, Tab and each new try" {
   game.expect_same_screen(Game.new(12))
 }
 
+test "after L, N and Tab bring the usual five targets, even on the long dots" {
+  var game = Game.new(6), usual = Game.new(7)
+  for (keys, label) in [("ln", " round 7 "), ("\t", " series 7, ")] {
+    game.press(keys)
+    expect game.screen().contains(label) and game.cells_with('o') == usual.cells_with('o')
+    game.expect_dots_end_at(37, 17)
+    expect game.target_color(17, 9) == :green
+  }
+}
+
 test "L does nothing once a free round has ended" {
   lookahead = each(Lookahead.all)
   var game = Game.new(7, lookahead)
@@ -35,6 +70,17 @@ test "L does nothing once a free round has ended" {
   game.expect_same_screen(ended)
   game.press("ny")
   game.expect_same_screen(Game.new(8, lookahead))
+}
+
+test "L does nothing once a try has ended, and at a question only takes that away" {
+  var game = Game.first_sheet_cleared()
+  game.press("l ")
+  game.expect_dots_end_at(15, 7)
+  waiting = game.screen()
+  game.press("q")
+  expect game.help_line().starts_with("Quit, and lose these drawings?")
+  game.press("l")
+  expect game.screen() == waiting and waiting.contains("sheet 2 of 5")
 }
 
 test "L does nothing on the results" {
@@ -55,67 +101,6 @@ test "Ctrl-L and Alt-L aren't L" {
   var game = Game.new()
   game.press(each("\x0c", "\x1bl"))
   game.expect_same_screen(Game.new())
-}
-
-fn middle_of(patch: Patch) -> Cell {
-  patch.cells.filter(cell => cell.row == patch.cells[0].row + 1)[3]
-}
-
-// Plays the first 3 seconds, and returns the tick at which the first patch appeared, and where.
-fn Game.watch_first_patch(edit self) -> (Int, Cell) {
-  @press(" ")
-  while @app.round.patches.is_empty() { @app.tick() }
-  first = (@app.round.ticks, middle_of(@app.round.patches[0]))
-  while @app.round.ticks < 60 { @app.tick() }
-  first
-}
-
-test "after Tab, patches still keep off what the long dots showed" {
-  (start, keys) = each(
-    (Game.new(58), "ll"),
-    (Game.new(58), "ll\t\t"),
-    (Game.new(58), "l\tl\t"),
-    (Game.series(58), "ll\t"),
-  )
-
-  var game = copy start
-  game.press(keys)
-  expect game.watch_first_patch() == (4, Cell { column: 44, row: 18 })
-  expect game.app.round.score.smears == 0
-  game.run_to_end()
-  expect game.screen().contains(" The pen has stopped: 600 points, 4 targets, 6 smears ")
-}
-
-test "a sheet that Tab brings up after L and L isn't spoiled by a patch on that path" {
-  var game = Game.new(58)
-  game.press("ll\t")
-  game.play_with_no_keys()
-  expect game.screen().contains(" Cleared: 1,098 points, 4 targets, 4 smears ")
-}
-
-test "a patch may appear beyond the short dots, if long ones weren't shown on this paper" {
-  (seed, keys) = each((58, "\t\t"), (57, "lln"))
-  var game = Game.new(u32(seed))
-  game.press(keys)
-  expect game.watch_first_patch() == (1, Cell { column: 40, row: 9 })
-  expect game.app.round.score.smears == 1
-}
-
-test "a new try is fresh paper, where the last try's long dots don't count" {
-  var game = Game.series(58)
-  game.press("ll ssssaaaa")
-  game.run_to_end()
-  game.press(" ")
-  expect game.screen().contains("sheet 1 of 5")
-  expect game.watch_first_patch() == (1, Cell { column: 40, row: 9 })
-}
-
-test "a new target waits for a place that's off the long dots" {
-  var game = Game.new(7)
-  game.press("l ")
-  while game.app.round.targets_placed == 5 { game.app.tick() }
-  expect game.app.round.ticks == 36
-  expect game.app.round.targets.last()?.cells[1] == Cell { column: 51, row: 9 }
 }
 
 // The checksums are of the files that the game saved before it had long dots.

@@ -24,6 +24,18 @@ fn Game.cells_beyond(self, column: grid.Column, row: grid.Row) -> Set<Cell> {
   Set.of(course[end + 1..])
 }
 
+test "a patch in the pen's way is marked before it smears" {
+  var game = Game.new()
+  game.press(" ")
+  while game.app.round.score.smears == 0 {
+    before = game.screen()
+    game.wait(50ms)
+    if game.app.round.score.smears == 1 { expect before.contains("!") and not before.contains("░") }
+  }
+
+  expect game.screen().contains("░░░")
+}
+
 test "the dots stop where the ink will run out, and a target beyond them is yellow" {
   var game = with_pushes(55, 56.5s)
   expect game.app.round.paper.ink == 2 and game.glyph_at(9, 10).char == '◆'
@@ -110,33 +122,6 @@ test "the dots stop where the time will run out, and a target beyond them is yel
   expect game.standing() == "Targets 3 of 4, Seconds left 0, Misses 1 of 3, Total 0"
 }
 
-test "before the start, L lengthens the dots, and the targets that they turn green count" {
-  var game = Game.new(13)
-  expect game.glyph_at(56, 18).char == '◆' and not game.shows_color(:green)
-  game.expect_dots_end_at(29, 15)
-  game.press("L")
-  game.expect_dots_end_at(4, 8)
-  expect game.target_color(18, 13) == :green and game.target_color(10, 11) == :green
-
-  game.press(" ")
-  game.wait(3s)
-  expect game.screen().contains("Score         300") and game.help_line().contains("L short dots")
-}
-
-test "in a pause, L shows more at once, and a second L brings back the first screen" {
-  var game = Game.with_no_keys(6, 16s)
-  game.press(" ")
-  first = game.frame().runs()
-  game.expect_dots_end_at(29, 14)
-  expect not game.shows_color(:green) and not game.shows_color(:red)
-  game.press("l")
-  expect game.glyph_at(41, 16).style.color == :red and game.target_color(45, 12) == :green
-  game.wait(200ms)
-  expect game.help_line().starts_with("Paused")
-  game.press("l")
-  expect game.frame().runs() == first
-}
-
 test "the long dots go over a patch that will have dried, though it hasn't begun to fade" {
   var game = Game.with_no_keys(29, 22s)
   game.press("l")
@@ -157,28 +142,6 @@ test "the long dots stop at the target that will clear the sheet" {
 
   game.wait(3s)
   expect game.screen().contains(" Cleared: 1,056 points, 4 targets, 4 smears ")
-}
-
-test "after L, N and Tab bring the usual five targets, even on the long dots" {
-  var game = Game.new(6), usual = Game.new(7)
-  for (keys, label) in [("ln", " round 7 "), ("\t", " series 7, ")] {
-    game.press(keys)
-    expect game.screen().contains(label) and game.cells_with('o') == usual.cells_with('o')
-    game.expect_dots_end_at(37, 17)
-    expect game.target_color(17, 9) == :green
-  }
-}
-
-test "L does nothing once a try has ended, and at a question only takes that away" {
-  var game = Game.series(6)
-  game.play_with_no_keys()
-  game.press("l ")
-  game.expect_dots_end_at(15, 7)
-  waiting = game.screen()
-  game.press("q")
-  expect game.help_line().starts_with("Quit, and lose these drawings?")
-  game.press("l")
-  expect game.screen() == waiting and waiting.contains("sheet 2 of 5")
 }
 
 // A little more than the dots' length.

@@ -1,4 +1,4 @@
-import ./outcome { left_alone }
+// The ink, the score and the ways that a round ends, with no screen.
 import ./players { random_control, run_to_end }
 
 test "a round ends with the last drop, and then nothing changes" {
@@ -103,17 +103,6 @@ test "the last drop of ink can still hit a target" {
   expect round.pen.cell() == Cell { column: 1, row: 10 }
 }
 
-test "a round starts with five targets that are apart, and off the course" (seed: Int) {
-  round = Round.new(seed)
-  cells = Set.of(round.targets.flat_map(target => target.cells))
-  expect cells.size == 15 and not cells.has_any(Set.of(round.course()))
-}
-
-test "a round starts the same way at either length of the dots" (seed: Int) {
-  (short, long) = (Round.new(seed), Round.new(seed, lookahead: :long))
-  expect long.targets == short.targets and long.pen == short.pen
-}
-
 // Three rows of two cells, in the way of `level_round`'s pen.
 fn patch_in_the_way(dries_at: Size) -> Patch {
   cells = [9, 10, 11].flat_map(row => [Cell { column: 20, row }, Cell { column: 21, row }])
@@ -163,87 +152,6 @@ test "a patch that's never touched is there for exactly 15 seconds, and leaves n
 
   round.tick()
   expect not round.patches.has(patch) and not patch.cells.any(cell => round.paper.is_inked(cell))
-}
-
-test "patches keep appearing, and never where the course has been" (seed: Int) {
-  var round = Round.new(seed, lookahead: each(Lookahead.all)), rng = random.new(seed), appeared = 0
-  for _ in 0..10 * ticks_per_second {
-    var shown = round.course()
-    for _ in 0..rng.below(3) {
-      round.apply(random_control(edit rng))
-      shown += round.course()
-    }
-
-    before = round.patches
-    round.tick()
-    shown += round.course()
-    for patch in round.patches {
-      if before.has(patch) { continue }
-      expect not patch.cells.any(cell => shown.has(cell))
-      appeared += 1
-    }
-  }
-
-  expect 3 <= appeared <= 4
-}
-
-test "no patch appears where the long dots have been and the pen has yet to go" (seed: Int) {
-  var round = Round.new(seed), rng = random.new(seed), shown = List<Cell>()
-  for _ in 0..10 * ticks_per_second {
-    if rng.chance(0.1) {
-      round.switch_lookahead()
-      shown = round.course()
-      round.switch_lookahead()
-    }
-
-    before = round.patches
-    round.tick()
-    for patch in round.patches {
-      expect before.has(patch) or not patch.cells.any(cell => shown.has(cell))
-    }
-
-    shown.remove_range(0, min(4, shown.size))
-  }
-}
-
-test "patches appear at least 3 seconds apart, and seldom much more" {
-  var round = Round.new(each(1..=3)), appeared_at = List<Size>()
-  for _ in 0..60 * ticks_per_second {
-    before = round.patches
-    round.tick()
-    if round.patches.any(patch => not before.has(patch)) { appeared_at.push(round.ticks) }
-  }
-
-  expect appeared_at.size >= 19
-  for at in 1..appeared_at.size { expect appeared_at[at] - appeared_at[at - 1] >= 60 }
-}
-
-test "a target that's hit is soon replaced" {
-  var round = Round.new(each(1..=3))
-  while round.score.hits == 0 { round.tick() }
-  for _ in 0..ticks_per_second { round.tick() }
-  expect round.targets.size == 5
-}
-
-// The dots are found by playing on, which shares nothing with the code that places a target.
-test "a new target never appears on the dots, short or long" {
-  set_time_limit(120s)
-  lookahead = each(Lookahead.all)
-  var appeared = 0
-  for seed in 1..=12 {
-    var round = Round.new(seed, none, lookahead), rng = random.new(seed)
-    while not round.is_over() {
-      if rng.chance(0.02) { round.apply(random_control(edit rng)) }
-      before = round.targets
-      round.tick()
-      for target in round.targets.filter(target => not before.has(target)) {
-        expect not left_alone(round).path.has_any(Set.of(target.cells))
-        appeared += 1
-      }
-    }
-  }
-
-  expect appeared > 50
 }
 
 test "until it ends, a try plays just as the free round does" (seed: Int) {

@@ -60,14 +60,6 @@ test "a pause stops both the pen and the controls" {
   expect game.app.round.pen == before and game.screen().contains("Paused")
 }
 
-test "a stray Q or N doesn't end a round that's being played" {
-  var game = Game.new()
-  game.press(" nq")
-  expect game.app.seed == 1 and game.app.phase is :paused and not game.session.has_quit()
-  game.press("qy")
-  expect game.session.has_quit()
-}
-
 test "a finished round shows just its drawing, and N starts another" {
   var game = Game.out_of_ink()
   game.press(" ")
@@ -80,18 +72,6 @@ test "a round that's left alone ends when the pen stops" {
   var game = Game.new()
   game.play_with_no_keys()
   expect game.screen().contains(" The pen has stopped: 400 points, 3 targets, 9 smears ")
-}
-
-test "a patch in the pen's way is marked before it smears" {
-  var game = Game.new()
-  game.press(" ")
-  while game.app.round.score.smears == 0 {
-    before = game.screen()
-    game.wait(50ms)
-    if game.app.round.score.smears == 1 { expect before.contains("!") and not before.contains("░") }
-  }
-
-  expect game.screen().contains("░░░")
 }
 
 test "the round is paused if the window becomes too small to show it" {

@@ -33,12 +33,6 @@ test "after a miss, Space brings up the same sheet afresh" {
   expect (again.pen, again.paper, again.score) == (fresh.pen, fresh.paper, fresh.score)
 }
 
-test "before a series has begun, N goes on by five at once, and wraps" {
-  var game = Game.series(4_294_967_293)
-  game.press("n")
-  game.expect_same_screen(Game.series(2))
-}
-
 test "the screen shows how the series stands, before and after each try" {
   var game = Game.series(6)
   for (sheet, before, caption, after) in [
@@ -88,16 +82,6 @@ test "the last drop can clear a sheet, and so can the last step" {
   expect game.screen().contains(caption) and game.app.round.paper.ink == ink
   expect game.app.round.steps_taken == (60 - seconds) * 80
   expect game.standing().starts_with("Targets 4 of 4, Seconds left {seconds}, Misses 0 of 3")
-}
-
-test "in a running try N does nothing, and Q only pauses, which stops the time" {
-  var game = Game.series(6)
-  game.press(" n")
-  game.wait(1s)
-  game.press("q")
-  game.wait(2s)
-  expect game.help_line() == "Paused   Space resume   L long dots   N new   Q quit"
-  expect game.app.seed == 6 and game.standing().contains("Seconds left 59")
 }
 
 test "once a series is lost, Space switches between the last drawing and the results" {
