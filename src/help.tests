@@ -39,16 +39,21 @@ test "the longest number fits, and a long reason leaves room for what Space will
   expect Fs.files.get("pendulums-series-4294967295.txt") == "mine".bytes
 }
 
+// The help line after a save that this has stopped.
+fn line_after_failure(take game: Game, reason: FsError) -> Text {
+  Disk.publish.answer_next(:failed(reason))
+  game.press("\r")
+  game.help_line()
+}
+
 test "whatever stops a save, the help line says why, and what Space and Enter will do" {
   var paused = Game.first_sheet_cleared()
   paused.press(each("   ", "   l"))
   for reason in FsError.all {
     if reason is :exists { continue }  // That only brings the next name.
-    var game = copy paused
-    Disk.publish.answer_next(:failed(reason))
-    game.press("\r")
     why = if "{reason}".size <= 39 { "{reason}" } else { "{reason}"[..38] + "…" }
-    expect game.help_line().contains("Space resume   Not saved: {why}   Enter retry")
+    expect line_after_failure(paused, reason)
+      .contains("Space resume   Not saved: {why}   Enter retry")
   }
 }
 
@@ -61,4 +66,42 @@ test "the help line has room for the longest number, and for the other dots" {
   Fs.files["pendulums-series-4294967295.txt"] = copy "mine".bytes
   game.press("\r")
   expect game.help_line() == "Paused   Space resume   Saved as pendulums-series-4294967295-2.txt"
+}
+
+test "outside a pause, only a series' N and Q give way, and the screen's edge cuts off the rest" {
+  var free = Game.new(7), series = Game.first_sheet_cleared()
+  free.play_with_no_keys()
+  for reason in FsError.all {
+    if reason is :exists { continue }  // That only brings the next name.
+    failure = "Not saved: {reason}   Enter retry"
+    expect line_after_failure(free, reason)
+      == "{failure}   N new round   Q quit".first_bytes(79).trim()
+
+    start = "{failure}   Space next sheet"
+    expect line_after_failure(series, reason)
+      == if start.size <= 62 { "{start}   N new   Q quit" } else { start.first_bytes(79).trim() }
+  }
+}
+
+test "in a pause, the longer the reason, the more gives way" {
+  var game = Game.first_sheet_cleared()
+  game.press("   ")
+  for (reason, line) in [
+    (
+      FsError.full,
+      "Paused   Space resume   Not saved: the disk is full   Enter retry   L long dots",
+    ),
+    (FsError.not_folder, "Paused   Space resume   Not saved: it isn't a folder   Enter retry"),
+    (
+      FsError.cross_device,
+      "Paused   Space resume   Not saved: the two are on different disks   Enter retry",
+    ),
+    (FsError.changed, "Space resume   Not saved: it has changed since it was read   Enter retry"),
+    (
+      FsError.link,
+      "Space resume   Not saved: it's a symbolic link, which isn't foll…   Enter retry",
+    ),
+  ] {
+    expect line_after_failure(game, reason) == line
+  }
 }
