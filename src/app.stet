@@ -172,10 +172,11 @@ pub fn App.has_begun(self) -> Bool { @phase is not :ready or @has_ended_try() }
 
 fn App.has_ended_try(self) -> Bool { @series is some(played) and not played.tries.is_empty() }
 
+// Whether the free round has ended, or any try of the series.
+pub fn App.has_ended_drawing(self) -> Bool { @phase is :over or @has_ended_try() }
+
 // Whether a drawing has ended, and isn't in a file.
-fn App.has_drawing_to_save(self) -> Bool {
-  (@phase is :over or @has_ended_try()) and @saving is not :saved(_)
-}
+fn App.has_drawing_to_save(self) -> Bool { @has_ended_drawing() and @saving is not :saved(_) }
 
 pub fn App.has_unsaved_drawing(self) -> Bool {
   @phase is :playing | :paused or @has_drawing_to_save()

@@ -6,9 +6,15 @@ import ./series { Series }
 const aim = "Steer ◆ through (o), around ≈."
 const steering = "Arrows push   A D S W slide the weights   Space pause"
 
+// What can give way when a line is too long, in the order that it does.
+type Spare = exits | other_dots | paused | end_of_reason
+
+data Phrase { text: Text, spare: Spare? = none }
+
+fn Phrase.new(text: Str, spare: Spare? = none) -> Phrase { Phrase { text, spare } }
+
 pub fn line(app: App, columns: Int) -> Text {
-  if app.question is some(exit) { return question(app, exit) }
-  if app.series is some(played) { series_line(app, played, columns) } else { free_round_line(app) }
+  if app.question is some(exit) { question(app, exit) } else { fit(phrases(app), columns) }
 }
 
 pub fn question(app: App, exit: Exit) -> Text {
@@ -22,58 +28,78 @@ table wording(exit: Exit, is_series: Bool) -> Str {
   :start_another | true  => "Start a new series, and lose these drawings?"
 }
 
-fn free_round_line(app: App) -> Text {
+// All that each state says, if there's room.
+fn phrases(app: App) -> List<Phrase> {
   match app.phase {
-    :ready => "{aim}   Space start   Tab series   N new   Q quit"
-    :playing => "{steering}   {other_dots(app)}"
-    :paused => "Paused   Space resume   {other_dots(app)}   N new round   Q quit"
-    :over => match app.saving {
-      :unsaved => "Enter save the drawing   N new round   Q quit"
-      :saved(name) => "Saved as {name}   N new round   Q quit"
-      :failed(reason) => "Not saved: {reason}   Enter retry   N new round   Q quit"
-    }
+    :ready if not app.has_begun() => [
+      Phrase(aim),
+      Phrase("Space start"),
+      other_mode(app),
+      exits(app),
+    ]
+    :playing => [Phrase(steering), other_dots(app)]
+    :paused => [Phrase("Paused", :paused), Phrase("Space resume")]
+      + saving(app)
+      + [other_dots(app), exits(app)]
+    :ready | :over if app.saving is :unsaved => going_on(app) + saving(app) + [exits(app)]
+
+    // Once Enter has been pressed, how the save went comes first.
+    :ready | :over => saving(app) + going_on(app) + [exits(app)]
   }
 }
 
-fn series_line(app: App, played: Series, columns: Int) -> Text {
-  start = match app.phase {
-    :ready if not app.has_begun() => "{aim}   Space start   Tab free round"
-    :playing => return "{steering}   {other_dots(app)}"
-    :paused if played.tries.is_empty() => "Paused   Space resume   {other_dots(app)}"
-    :paused => later_pause(app, columns)
-    :ready | :over => {
-      space = "Space {what_comes_next(app, played)}"
-      match app.saving {
-        :unsaved => "{space}   Enter save the drawings"
-        :saved(name) => "Saved as {name}   {space}"
-        :failed(reason) => "Not saved: {reason}   Enter retry   {space}"
-      }
+// If the line is still too long when nothing more can give way, the screen's edge cuts it off.
+fn fit(take phrases: List<Phrase>, columns: Int) -> Text {
+  for spare in Spare.all {
+    text = joined(phrases)
+    excess = text.char_count() - columns
+    if excess <= 0 { return text }
+    at = phrases.find_where(phrase => phrase.spare == spare) else continue
+    if spare is :end_of_reason {
+      phrases[at].text = unicode.truncate(phrases[at].text, phrases[at].text.char_count() - excess)
+    } else {
+      _ = phrases.remove(at)
     }
   }
 
-  // A long file name or reason can leave no room for these two.
-  whole = "{start}   N new   Q quit"
-  if whole.char_count() <= columns { whole } else { start }
+  joined(phrases)
 }
 
-// Space and the save always show. L and the word "Paused" give way to them, and at last so does the
-// end of a long reason.
-fn later_pause(app: App, columns: Int) -> Text {
-  needed = match app.saving {
-    :unsaved => "Space resume   Enter save the drawings"
-    :saved(name) => "Space resume   Saved as {name}"
-    :failed(reason) => {
-      retry = "   Enter retry"
-      unicode.truncate("Space resume   Not saved: {reason}", columns - retry.size, "…") + retry
-    }
+fn joined(phrases: [Phrase]) -> Text { phrases.map(phrase => phrase.text).join("   ") }
+
+// Offers Enter, or says how the save went. Only a pause shortens a reason to keep Enter in sight.
+fn saving(app: App) -> List<Phrase> {
+  if not app.has_ended_drawing() { return [] }
+  match app.saving {
+    :unsaved => [
+      Phrase(if app.series is none { "Enter save the drawing" } else { "Enter save the drawings" }),
+    ]
+    :saved(name) => [Phrase("Saved as {name}")]
+    :failed(reason) => [
+      Phrase("Not saved: {reason}", if app.phase is :paused { :end_of_reason } else { none }),
+      Phrase("Enter retry"),
+    ]
   }
-
-  fuller = ["Paused   {needed}   {other_dots(app)}", "Paused   {needed}"]
-  fuller.first_where(line => line.char_count() <= columns) else needed
 }
 
-fn other_dots(app: App) -> Str {
-  if app.round.lookahead is :short { "L long dots" } else { "L short dots" }
+// Only a series leaves these out for lack of room.
+fn exits(app: App) -> Phrase {
+  if app.series is not none { return Phrase("N new   Q quit", :exits) }
+  Phrase(if app.has_begun() { "N new round   Q quit" } else { "N new   Q quit" })
+}
+
+fn other_mode(app: App) -> Phrase {
+  Phrase(if app.series is none { "Tab series" } else { "Tab free round" })
+}
+
+fn other_dots(app: App) -> Phrase {
+  Phrase(if app.round.lookahead is :short { "L long dots" } else { "L short dots" }, :other_dots)
+}
+
+// Once a free round has ended, Space does nothing.
+fn going_on(app: App) -> List<Phrase> {
+  played = app.series else return []
+  [Phrase("Space {what_comes_next(app, played)}")]
 }
 
 fn what_comes_next(app: App, played: Series) -> Str {
