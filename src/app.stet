@@ -73,7 +73,7 @@ pub fn App.pause(edit self) {
 pub fn App.apply(edit self, control: Control) {
   claim if old @phase is :playing { Round.apply.calls.size == 1 } else { identical(self, old self) }
   claim if old @phase is :playing { (old @round.pen).was_steered_to(@round.pen, control) }
-  claim (old self).has_only_added_ended_try(self)
+  claim (old self).has_recorded_any_ending(self)
 
   if @phase is not :playing { return }
   @round.apply(control)
@@ -87,7 +87,7 @@ pub fn App.switch_lookahead(edit self) { @round.switch_lookahead() }
 pub fn App.tick(edit self) {
   claim if old @phase is :playing { Round.tick.calls.size == 1 } else { identical(self, old self) }
   claim Round.apply never called
-  claim (old self).has_only_added_ended_try(self)
+  claim (old self).has_recorded_any_ending(self)
 
   if @phase is not :playing { return }
   @round.tick()
@@ -120,6 +120,7 @@ pub fn App.go_on(edit self) {
 
 // A finished drawing is saved once, however often the key is pressed. A failed save can be retried.
 pub fn App.save(edit self) {
+  // The claims say this in their own words, so that a slip in `needs_saving` can't pass for right.
   spec has_ended_drawing = old @phase is :over or (old self).tries().size > 0
   spec is_due = has_ended_drawing and old @saving is not :saved(_) and old @phase is not :playing
 
@@ -139,7 +140,8 @@ pub fn App.save(edit self) {
     old @series is some(played) and identical(saved_series, played) and seed == old @seed and is_due
   }
 
-  // Whenever the clock is stopped, a finished drawing that hasn't been saved gets one try.
+  // Whenever the clock is stopped, it makes one attempt to save any drawing that has ended and
+  // isn't saved.
   claim if is_due {
     drawing.save.calls.size + drawing.save_series.calls.size == 1
   }
@@ -148,7 +150,7 @@ pub fn App.save(edit self) {
   claim (@saving is :saved(_))
     == (old @saving is :saved(_) or drawing.save returned _ or drawing.save_series returned _)
 
-  if @phase is :playing or not @has_drawing_to_save() { return }
+  if @phase is :playing or not @needs_saving() { return }
   name = match @series {
     some(played) => drawing.save_series(played, @seed)
     none => drawing.save(@round, @seed)
@@ -176,11 +178,10 @@ fn App.has_ended_try(self) -> Bool { @series is some(played) and not played.trie
 pub fn App.has_ended_drawing(self) -> Bool { @phase is :over or @has_ended_try() }
 
 // Whether a drawing has ended, and isn't in a file.
-fn App.has_drawing_to_save(self) -> Bool { @has_ended_drawing() and @saving is not :saved(_) }
+fn App.needs_saving(self) -> Bool { @has_ended_drawing() and @saving is not :saved(_) }
 
-pub fn App.has_unsaved_drawing(self) -> Bool {
-  @phase is :playing | :paused or @has_drawing_to_save()
-}
+// Leaving would also lose a drawing that's under way, which can't be saved yet.
+pub fn App.must_ask_before_leaving(self) -> Bool { @phase is :playing | :paused or @needs_saving() }
 
 spec fn App.tries(self) -> [Try] {
   if @series is some(played) { played.tries } else { [] }
@@ -191,16 +192,17 @@ spec fn App.has_kept_tries(self, later: App) -> Bool {
     and every at, played in @tries() { identical(later.tries()[at], played) }
 }
 
-// A series has gained one try if that has just ended, and otherwise none. A round or a try that has
-// just ended doesn't count as saved.
-spec fn App.has_only_added_ended_try(self, later: App) -> Bool {
+// If a round or a try has just ended, the drawings count as unsaved, and any series has gained that
+// try. Otherwise the tries and the saving are as they were.
+spec fn App.has_recorded_any_ending(self, later: App) -> Bool {
   has_ended = @phase is :playing and later.phase is :over
   @has_kept_tries(later)
     and later.saving == (if has_ended { Saving.unsaved } else { @saving })
     and later.tries().size == @tries().size + if has_ended and @series is not none { 1 } else { 0 }
 }
 
-// Whether a drawing is under way, whatever has been saved, or has ended and isn't saved.
+// Whether a drawing is under way, whatever has been saved, or has ended and isn't saved. It's kept
+// apart from `must_ask_before_leaving`, which it checks.
 pub spec fn App.is_at_stake(self) -> Bool {
   if @saving is :saved(_) {
     @phase is :playing | :paused

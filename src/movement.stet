@@ -72,7 +72,9 @@ fn Round.step(edit self) {
   @steps_taken += 1
   cell = @pen.cell()
   @paper.draw(@pen.dot())
-  for _ in 0..@targets.count(target => target.covers(cell)) { @score.add_hit() }
+
+  // Targets never overlap, so a step hits one at most.
+  if @targets.any(target => target.covers(cell)) { @score.add_hit() }
   @targets.retain(target => not target.covers(cell))
 
   for at, patch in @patches {

@@ -10,6 +10,8 @@ import ./score { Score }
 import ./shapes { Patch, Target }
 import ./shown_path { ShownPath }
 
+// Where a claim writes out one of the rules' numbers, such as 600 drops, 60 or 15 seconds or 5
+// targets, that's on purpose. If it used the code's constant, a slip there would change both.
 pub const ticks_per_second = 20
 const steps_per_tick = pendulum.steps_per_second / ticks_per_second
 const max_targets = 5
@@ -72,7 +74,8 @@ pub type Round {
     @score.hits <= goal and @steps_taken <= 60 * ticks_per_second * steps_per_tick
   }
 
-// The same seed and the same controls at the same ticks give the same round.
+// A round is settled by these arguments, and by the ticks at which it's steered or the dots' length
+// is switched. The length matters because new targets and patches keep off the dots.
 pub fn Round.new(seed: Int, goal: Goal? = none, lookahead: Lookahead = :short) -> Round {
   claim result.goal == goal and result.lookahead == lookahead and result.steps_taken == 0
   claim result.paper.ink == 600 and result.score == Score.new() and not result.is_over()

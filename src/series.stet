@@ -3,6 +3,8 @@ import ./pen { Lookahead }
 import ./pendulum { steps_per_second }
 import ./round { Goal, Round }
 
+// The claims write out the five sheets, their goals, the 60 seconds and the 2 points on purpose, so
+// that a slip in the code's numbers can't change them too.
 pub const sheets = 5
 pub const max_misses = 3
 

@@ -111,7 +111,7 @@ fn press(edit app: App, key: Key, mods: Mods) -> Bool {
 }
 
 fn leave_or_ask(edit app: App, exit: Exit) {
-  if app.has_unsaved_drawing() { app.question = exit } else { leave(edit app, exit) }
+  if app.must_ask_before_leaving() { app.question = exit } else { leave(edit app, exit) }
 }
 
 fn leave(edit app: App, exit: Exit) {
