@@ -242,9 +242,6 @@ pub fn Round.tick(edit self) {
 
   if @is_over() { return }
   @shown.keep_course(@pen)
-  prove every cell: Cell {
-    if (old self).has_shown(cell) { @shown.replaced.has(cell) }
-  }
 
   @move_pen()
   if @is_over() { return }

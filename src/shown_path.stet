@@ -10,7 +10,7 @@ pub type ShownPath {
 
   // The cells of each course that a control or the pen's own move has replaced since the last tick
   // ended.
-  pub readonly replaced: Set<Cell> = Set(),
+  replaced: Set<Cell> = Set(),
 }
 
 pub fn ShownPath.new(lookahead: Lookahead) -> ShownPath { ShownPath { steps: lookahead.steps } }
